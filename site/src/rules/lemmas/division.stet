@@ -1,0 +1,64 @@
+part of division
+
+// Whether the letters begin with this word, and the rest of them have a division.
+spec fn can_lead(vocabulary: [Text], letters: [u8], word: Text) -> Bool {
+  word != "" and letters.starts_with(word) and has_division(vocabulary, letters[word.size..])
+}
+
+// Shows the prover a division, so that it knows there is one.
+proof fn exhibit(vocabulary: [Text], letters: [u8], words: [Text]) {
+  require is_division(vocabulary, letters, words) and letters.size <= Size.max_items()
+  claim has_division(vocabulary, letters)
+
+  no_more_words_than_letters(words)
+}
+
+proof fn no_more_words_than_letters(words: [Text]) {
+  require every word in words { word != "" }
+  claim words.size <= run_together(words).size
+  claim every word in words { word.size <= run_together(words).size }
+
+  if words.size > 0 { no_more_words_than_letters(words[..words.size - 1]) }
+}
+
+proof fn drop_first(vocabulary: [Text], letters: [u8], words: [Text]) {
+  require is_division(vocabulary, letters, words) and words.size > 0
+  claim letters.starts_with(words[0])
+  claim is_division(vocabulary, letters[words[0].size..], words[1..])
+
+  prove words == [words[0]] + words[1..]
+}
+
+proof fn put_first(vocabulary: [Text], letters: [u8], word: Text) {
+  require vocabulary.has(word) and can_lead(vocabulary, letters, word)
+  require letters.size <= Size.max_items()
+  claim has_division(vocabulary, letters)
+
+  prove every rest: [Text] {
+    if is_division(vocabulary, letters[word.size..], rest) { has_division(vocabulary, letters) }
+  } by {
+    exhibit(vocabulary, letters, [word] + rest)
+  }
+}
+
+// Letters have a division just when there are none, or some word can lead them.
+proof fn some_word_leads(vocabulary: [Text], letters: [u8]) {
+  require letters.size <= Size.max_items()
+  claim has_division(vocabulary, letters)
+    == (letters.is_empty() or any word in vocabulary { can_lead(vocabulary, letters, word) })
+
+  if letters.is_empty() { exhibit(vocabulary, letters, []) }
+  prove every word in vocabulary {
+    if can_lead(vocabulary, letters, word) { has_division(vocabulary, letters) }
+  } by {
+    put_first(vocabulary, letters, word)
+  }
+
+  prove every words: [Text] {
+    if is_division(vocabulary, letters, words) and words.size > 0 {
+      vocabulary.has(words[0]) and can_lead(vocabulary, letters, words[0])
+    }
+  } by {
+    drop_first(vocabulary, letters, words)
+  }
+}
