@@ -1,4 +1,4 @@
-// What it means for letters to divide into words, and the search for a division.
+// What it means for letters to divide into words, and the searches for a division and for a second.
 part lemmas/division
 
 pub spec fn run_together(words: [Text]) -> [u8] { words.flat_map(word => word.bytes) }
@@ -31,4 +31,32 @@ pub fn divides(vocabulary: [Text], letters: [u8]) -> Bool {
   }
 
   divides_from[0]
+}
+
+pub spec fn is_sole_division(vocabulary: [Text], letters: [u8], words: [Text]) -> Bool {
+  is_division(vocabulary, letters, words) and every other: [Text] {
+    if is_division(vocabulary, letters, other) { other == words }
+  }
+}
+
+// Whether the letters have a division other than `words`. A rival has to part from it somewhere, by
+// taking a different word after which the rest still divides.
+pub fn has_rival(vocabulary: [Text], letters: [u8], words: [Text]) -> Bool {
+  proved require is_division(vocabulary, letters, words)
+  claim result or is_sole_division(vocabulary, letters, words)
+
+  if words.is_empty() {
+    proof nothing_divides_one_way(vocabulary)
+    return false
+  }
+
+  proof drop_first(vocabulary, letters, words)
+  parts_here = vocabulary.any(
+    word => word != words[0]
+      and letters.starts_with(word)
+      and divides(vocabulary, letters[word.size..])
+  )
+  if parts_here or has_rival(vocabulary, letters[words[0].size..], words[1..]) { return true }
+  proof sole_first_word(vocabulary, letters, words)
+  false
 }

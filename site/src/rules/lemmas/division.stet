@@ -62,3 +62,31 @@ proof fn some_word_leads(vocabulary: [Text], letters: [u8]) {
     drop_first(vocabulary, letters, words)
   }
 }
+
+proof fn nothing_divides_one_way(vocabulary: [Text]) {
+  claim is_sole_division(vocabulary, [], [])
+
+  prove every other: [Text] {
+    if is_division(vocabulary, [], other) { other.size == 0 }
+  } by {
+    no_more_words_than_letters(other)
+  }
+}
+
+// If only one word can lead, and the rest has only one division, then so does the whole.
+proof fn sole_first_word(vocabulary: [Text], letters: [u8], words: [Text]) {
+  require is_division(vocabulary, letters, words) and words.size > 0
+  require letters.starts_with(words[0])
+  require is_sole_division(vocabulary, letters[words[0].size..], words[1..])
+  require every word in vocabulary { word == words[0] or not can_lead(vocabulary, letters, word) }
+  claim is_sole_division(vocabulary, letters, words)
+
+  prove every other: [Text] {
+    if is_division(vocabulary, letters, other) { other == words }
+  } by {
+    drop_first(vocabulary, letters, other)
+    prove can_lead(vocabulary, letters, other[0])
+    prove other[0] == words[0]
+    prove other[1..] == words[1..]
+  }
+}

@@ -1,0 +1,74 @@
+// A stone, and the stonecutter who knows its words.
+import ./division { divides, has_division, has_rival, is_sole_division, run_together }
+
+// Why a row of words can't be a puzzle.
+pub type Flaw = empty_word | used_once(Text) | nothing_hidden | two_divisions
+
+pub type Stone { pub readonly letters: Text, words: List<Text>, vocabulary: List<Text> }
+  // The inscription has one division under the vocabulary, and no other.
+  claim is_sole_division(@vocabulary, @letters, @words)
+  // Every word appears in that division at least twice.
+  claim every word in @vocabulary { @words.count(other => other == word) >= 2 }
+  // Some short word hides inside a longer one.
+  claim any short in @vocabulary {
+    any long in @vocabulary { short != long and long.contains(short) }
+  }
+
+// Carves the words with no spaces between them, or fails with a Flaw.
+pub fn Stone.new(words: [Text]) -> Stone {
+  claim if succeeds { result.words == words }
+
+  if words.any(word => word == "") { fail Flaw.empty_word }
+  letters = without_spaces(words)
+  vocabulary = distinct(words)
+  for word in vocabulary {
+    if words.count(other => other == word) < 2 { fail Flaw.used_once(word) }
+  }
+
+  if not vocabulary.any(short => vocabulary.any(long => hides_in(short, long))) {
+    fail Flaw.nothing_hidden
+  }
+
+  if has_rival(vocabulary, letters, words) { fail Flaw.two_divisions }
+  Stone { letters, words, vocabulary }
+}
+
+pub fn hides_in(short: Str, long: Str) -> Bool { short != long and long.contains(short) }
+
+fn without_spaces(words: [Text]) -> Text {
+  claim result.bytes == run_together(words)
+
+  var letters = ""
+  for word in words { letters.add(word) }
+  letters
+}
+
+fn distinct(words: [Text]) -> List<Text> {
+  claim every word in words { result.has(word) }
+
+  var seen = List<Text>()
+  for word in words {
+    if not seen.has(word) { seen.push(word) }
+  }
+
+  seen
+}
+
+pub spec fn Stone.can_divide(self, letters: [u8]) -> Bool { has_division(@vocabulary, letters) }
+
+// The stonecutter's answer.
+pub fn Stone.says_yes(self, letters: [u8]) -> Bool {
+  claim result == @can_divide(letters)
+
+  divides(@vocabulary, letters)
+}
+
+// Whether these are the inscription's words, in order.
+pub fn Stone.reads_as(self, words: [Text]) -> Bool {
+  // No true division is ever turned down, and no false one is accepted.
+  claim result == division.is_division(@vocabulary, @letters, words)
+
+  words == @words
+}
+
+pub fn Stone.vocabulary_size(self) -> Int { @vocabulary.size }
