@@ -1,0 +1,10 @@
+test "the stones' vocabularies grow from the first to the last" {
+  expect relics.map(it => it.stone.vocabulary_size()) == [4, 5, 6, 7, 8, 9, 12]
+}
+
+test "on the doorstep, a friend hides inside a stranger" {
+  expect relics[0].stone.letters == "torselamikunselamikunamiamitor"
+  expect relics[0].hidden_words().map(((short, long)) => "{short.meaning} in {long.meaning}")
+    == ["friend in stranger"]
+  expect relics[0].meaning_of("kun") == "eat" and relics[0].meaning_of("sel") is none
+}
