@@ -42,7 +42,7 @@ proof fn put_first(vocabulary: [Text], letters: [u8], word: Text) {
 }
 
 // Letters have a division just when there are none, or some word can lead them.
-proof fn some_word_leads(vocabulary: [Text], letters: [u8]) {
+pub proof fn some_word_leads(vocabulary: [Text], letters: [u8]) {
   require letters.size <= Size.max_items()
   claim has_division(vocabulary, letters)
     == (letters.is_empty() or any word in vocabulary { can_lead(vocabulary, letters, word) })

@@ -1,0 +1,113 @@
+// How the player's own word list spaces out an inscription. Nothing here knows the real words.
+import ./division { has_division, run_together }
+
+// A word from the list, or else a single loose letter.
+pub data Piece { text: Text, is_word: Bool }
+
+// Lays the words over the letters so as to leave the fewest loose. Where that leaves a choice, it
+// takes the longest word at the earliest place.
+pub fn space_out(words: [Text], letters: Str) -> List<Piece> {
+  // No letter is ever lost, added or moved.
+  claim run_together(result.map(piece => piece.text)) == letters.bytes
+  claim every piece in result {
+    if piece.is_word { words.has(piece.text) and piece.text != "" }
+  }
+
+  // If the list can cover every letter, it does.
+  claim if has_division(words, letters) {
+    every piece in result { piece.is_word }
+  }
+
+  loose_from = fewest_loose(words, letters)
+  var pieces = List<Piece>(), at = 0
+  while at < letters.size {
+    invariant 0 <= at <= letters.size
+    invariant run_together(pieces.map(piece => piece.text)) == letters.bytes[..at]
+    invariant every piece in pieces {
+      if piece.is_word { words.has(piece.text) and piece.text != "" }
+    }
+
+    invariant if loose_from[0] == 0 {
+      loose_from[at] == 0 and every piece in pieces { piece.is_word }
+    }
+
+    piece = next_piece(words, letters, loose_from, at)
+    at += piece.text.size
+    pieces.push(piece)
+  }
+
+  pieces
+}
+
+fn fits(word: Str, letters: [u8], at: Int) -> Bool {
+  word != "" and letters[at..].starts_with(word)
+}
+
+spec fn is_zero_where_divisible(
+  words: [Text],
+  letters: [u8],
+  loose_from: [Size],
+  start: Int,
+) -> Bool {
+  start >= 0 and loose_from.size == letters.size + 1 and every at in start..=letters.size {
+    (loose_from[at] == 0) == has_division(words, letters[at..])
+  }
+}
+
+// For each position, the fewest letters that have to be left loose from there to the end.
+fn fewest_loose(words: [Text], letters: [u8]) -> List<Size> {
+  claim is_zero_where_divisible(words, letters, result, 0)
+
+  var loose_from = List.filled(letters.size + 1, Size(0))
+  proof division.some_word_leads(words, letters[letters.size..])
+  for at in reverse 0..letters.size {
+    invariant is_zero_where_divisible(words, letters, loose_from, at + 1)
+
+    loose_from[at] = fewest_loose_at(words, letters, loose_from, at)
+  }
+
+  loose_from
+}
+
+fn fewest_loose_at(words: [Text], letters: [u8], loose_from: [Size], at: Int) -> Size {
+  proved require 0 <= at < letters.size
+    and is_zero_where_divisible(words, letters, loose_from, at + 1)
+  claim (result == 0) == has_division(words, letters[at..])
+
+  proof division.some_word_leads(words, letters[at..])
+  var fewest: Size = loose_from[at + 1] + 1
+  for tried, word in words {
+    invariant (fewest == 0) == any earlier in words[..tried] {
+      fits(earlier, letters, at) and loose_from[at + earlier.size] == 0
+    }
+
+    if fits(word, letters, at) { fewest = min(fewest, loose_from[at + word.size]) }
+  }
+
+  fewest
+}
+
+fn next_piece(words: [Text], letters: Str, loose_from: [Size], at: Int) -> Piece {
+  proved require 0 <= at < letters.size and is_zero_where_divisible(words, letters, loose_from, 0)
+  claim fits(result.text, letters, at)
+  claim if result.is_word { words.has(result.text) }
+  claim if loose_from[at] == 0 { result.is_word and loose_from[at + result.text.size] == 0 }
+
+  proof division.some_word_leads(words, letters.bytes[at..])
+  best =
+    words.filter(word => fits(word, letters, at) and loose_from[at + word.size] == loose_from[at])
+  match best.max_by(word => word.size) {
+    some(word) => Piece { text: word, is_word: true }
+    none => Piece { text: letters[at..at + 1], is_word: false }
+  }
+}
+
+// Every position at which the fragment appears, even where two appearances overlap.
+pub fn appearances(fragment: Str, letters: Str) -> List<Int> {
+  var found = List<Int>()
+  for at in 0..letters.size {
+    if fits(fragment, letters, at) { found.push(at) }
+  }
+
+  found
+}
