@@ -1,5 +1,5 @@
 // A stone, and the stonecutter who knows its words.
-import ./division { divides, has_division, has_rival, is_sole_division, run_together }
+import ./division { divides, has_division, has_rival, is_division, is_sole_division, run_together }
 
 // Why a row of words can't be a puzzle.
 pub type Flaw = empty_word | used_once(Text) | nothing_hidden | two_divisions
@@ -66,9 +66,19 @@ pub fn Stone.says_yes(self, letters: [u8]) -> Bool {
 // Whether these are the inscription's words, in order.
 pub fn Stone.reads_as(self, words: [Text]) -> Bool {
   // No true division is ever turned down, and no false one is accepted.
-  claim result == division.is_division(@vocabulary, @letters, words)
+  claim result == is_division(@vocabulary, @letters, words)
 
   words == @words
 }
 
 pub fn Stone.vocabulary_size(self) -> Int { @vocabulary.size }
+
+pub spec fn Stone.has_vocabulary(self, list: [Text]) -> Bool {
+  (every word in list { @vocabulary.has(word) }) and every word in @vocabulary { list.has(word) }
+}
+
+pub proof fn right_list_divides(stone: Stone, list: [Text]) {
+  claim if stone.has_vocabulary(list) { has_division(list, stone.letters) }
+
+  prove if stone.has_vocabulary(list) { is_division(list, stone.letters, stone.words) }
+}

@@ -1,0 +1,31 @@
+// The player's guesses: a list of words, and marks between letters.
+import json { Json }
+
+// A word keeps its pigment for as long as it's on the list.
+pub data Entry { key word: Text, pigment: Size }
+pub Entry is Json
+
+// A mark is the position of the letter after it.
+pub data Pencil { entries: List<Entry> = [], marks: List<Size> = [] }
+pub Pencil is Json
+
+pub fn Pencil.words(self) -> List<Text> { @entries.map(entry => entry.word) }
+
+pub fn Pencil.has(self, word: Str) -> Bool { @entries.any(entry => entry.word == word) }
+
+pub fn Pencil.pigment_of(self, word: Str) -> Size? {
+  @entries.first_where(entry => entry.word == word).map(entry => entry.pigment)
+}
+
+pub fn Pencil.write(edit self, word: Str) {
+  if @has(word) { return }
+  var pigment: Size = 0
+  while @entries.any(entry => entry.pigment == pigment) { pigment += 1 }
+  @entries.push(Entry { word, pigment })
+}
+
+pub fn Pencil.erase(edit self, word: Str) { @entries.retain(entry => entry.word != word) }
+
+pub fn Pencil.toggle_mark(edit self, at: Size) {
+  if @marks.has(at) { @marks.retain(mark => mark != at) } else { @marks.push(at) }
+}

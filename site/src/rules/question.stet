@@ -1,0 +1,36 @@
+// What the stonecutter can be asked about: one stretch of the stone, or two spliced together.
+import json { Json }
+
+// The letters at `from..to`.
+pub data Stretch { from: Size, to: Size } where from < to
+pub Stretch is Json
+
+pub data Question { first: Stretch, second: Stretch? = none }
+pub Question is Json
+
+// The stretch that has these two letters as its ends, whichever of them comes first.
+pub fn Stretch.between(one: Size, other: Size) -> Stretch {
+  Stretch { from: min(one, other), to: max(one, other) + 1 }
+}
+
+pub fn Stretch.has(self, at: Int) -> Bool { @from <= at < @to }
+
+pub fn Stretch.on(self, letters: Str) -> Str { letters[@from..@to] }
+
+pub fn Question.stretches(self) -> List<Stretch> {
+  if @second is some(second) { [@first, second] } else { [@first] }
+}
+
+pub fn Question.fits(self, letters: Str) -> Bool {
+  @stretches().all(stretch => stretch.to <= letters.size)
+}
+
+// A splice leaves no seam, so a word may run across it.
+pub fn Question.on(self, letters: Str) -> Text {
+  claim if @second is none { result == letters[@first.from..@first.to] }
+  claim if @second is some(second) {
+    result == letters[@first.from..@first.to] + letters[second.from..second.to]
+  }
+
+  if @second is some(second) { @first.on(letters) + second.on(letters) } else { @first.on(letters) }
+}
