@@ -1,0 +1,24 @@
+import ../rules/reading { space_out }
+
+test "a word has a space on each side, except at the inscription's ends" {
+  expect spaces_after(space_out(["ka"], "katorka"))
+    == [false, true, false, false, true, false, false]
+}
+
+test "a space pushes its own row outward, and leaves the others alone" {
+  face = Face { columns: 3, rows: 2 }
+  expect face.spots([false; 5]).map(spot => spot.x) == [73.5, 115.5, 157.5, 94.5, 136.5]
+  spaced = face.spots([true, false, true, false, false])
+  expect spaced.map(spot => spot.x) == [57.5, 131.5, 173.5, 94.5, 136.5]
+  expect spaced.map(spot => spot.y) == [139.0, 139.0, 139.0, 209.0, 209.0]
+}
+
+test "even with a space after every letter, all of them stay on the stone" {
+  count = each(1..140)
+  face = Face(count, each(true, false))
+  spots = face.spots(List.filled(count, true))
+  expect spots.size == count
+  expect spots.all(
+    spot => side_margin < spot.x < face.width() - side_margin and spot.y < face.height()
+  )
+}
