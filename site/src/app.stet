@@ -1,6 +1,8 @@
-import ./stones/gallery
+import ./rules/selection { Selection }
 import ./views/inscription { Inscription }
 
 view Page() {
-  <main class="dark"><Inscription relic={gallery.relics[0]}/></main>
+  var selection = Selection()
+
+  <main class="dark"><Inscription selection={edit @selection}/></main>
 }

@@ -1,4 +1,5 @@
 // Where each letter sits on the face of a stone, in the drawing's own units.
+import ../rules/question { Stretch }
 import ../rules/reading { Piece }
 
 pub const letter_width = 42.0
@@ -69,4 +70,30 @@ fn Face.row_spots(self, row: Int, spaces: [Bool]) -> List<Spot> {
   }
 
   spots
+}
+
+// The nearest letter in the nearest row.
+pub fn letter_near(spots: [Spot], x: F64, y: F64) -> Size {
+  distances = spots.map(spot => ((spot.y - y).abs(), (spot.x - x).abs()))
+  var nearest: Size = 0
+  for at, distance in distances {
+    if distance < distances[nearest] { nearest = at }
+  }
+
+  nearest
+}
+
+// The part of a stretch that lies in one row.
+pub data Band { left: F64, width: F64, y: F64 }
+
+pub fn bands(spots: [Spot], stretch: Stretch) -> List<Band> {
+  var found = List<Band>()
+  for spot in spots[stretch.from..stretch.to] {
+    left = spot.x - letter_width / 2.0
+    if found.last()?.y != spot.y { found.push(Band { left, width: 0.0, y: spot.y }) }
+    edit band = found[found.size - 1]
+    band.width = left + letter_width - band.left
+  }
+
+  found
 }

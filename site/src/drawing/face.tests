@@ -22,3 +22,14 @@ test "even with a space after every letter, all of them stay on the stone" {
     spot => side_margin < spot.x < face.width() - side_margin and spot.y < face.height()
   )
 }
+
+test "a point beyond the end of a short row picks that row's last letter" {
+  spots = Face { columns: 6, rows: 2 }.spots([false; 8])
+  expect letter_near(spots, 900.0, 180.0) == 7 and letter_near(spots, 900.0, 170.0) == 5
+}
+
+test "a stretch has a band for each row, which covers the spaces in it" {
+  spots = Face { columns: 3, rows: 2 }.spots([true, false, true, false, false])
+  expect bands(spots, Stretch { from: 0, to: 4 })
+    == [Band { left: 36.5, width: 158.0, y: 139.0 }, Band { left: 73.5, width: 42.0, y: 209.0 }]
+}

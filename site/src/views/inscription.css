@@ -5,4 +5,13 @@
   margin: auto;
 }
 
-#inscription { position: absolute; inset: 0; width: 100% }
+/* A tall stone fills a phone's screen, so a swipe up or down still has to scroll. */
+#inscription {
+  position: absolute;
+  inset: 0;
+  width: 100%;
+  cursor: pointer;
+  touch-action: pan-y pinch-zoom;
+  user-select: none;
+  -webkit-tap-highlight-color: transparent;
+}

@@ -1,25 +1,55 @@
-// The stone with its letters.
-import ../drawing/face { Face }
-import ../drawing/glyph { Glyph }
+// The stone, and the gestures that select its letters.
+import ../drawing/face { Face, letter_near }
 import ../drawing/slab { Slab }
-import ../stones/relic { Relic }
+import ../game
+import ../rules/selection { Selection }
+import ./carving { Chalk, Letters }
 
-pub view Inscription(relic: Relic) {
-  live letters = relic.stone.letters
-  live face = Face(@letters.size, false)
-  live spots = @face.spots(List.filled(@letters.size, false))
+// A pointer that's down on the stone. If the browser takes it away to scroll, `before` comes back.
+data Press { pointer: Int, start: Size, before: Selection, is_drag: Bool = false }
 
-  <div class="stone rock-{relic.look.rock.name}" style.--aspect={@face.width() / @face.height()}>
-    <Slab look={relic.look} face={@face}/>
+pub view Inscription(edit selection: Selection) {
+  var press: Press? = none
+  live face = Face(game.letters.size, false)
+  live spots = @face.spots(List.filled(game.letters.size, false))
+
+  fn letter_under(event: PointerEvent) -> Size {
+    scale = @face.width() / event.width
+    letter_near(@spots, event.x * scale, event.y * scale)
+  }
+
+  fn begin_press(event: PointerEvent) {
+    if event.button != 0 { return }
+    start = letter_under(event)
+    @press = Press { pointer: event.id, start, before: @press?.before else @selection }
+    @selection.tap(start)
+  }
+
+  fn drag(event: PointerEvent) {
+    held = @press else return
+    at = letter_under(event)
+    if event.id != held.pointer or (at == held.start and not held.is_drag) { return }
+    @press = Press { ..held, is_drag: true }
+    @selection.sweep(held.start, at)
+  }
+
+  <div
+    class="stone rock-{game.relic.look.rock.name}"
+    style.--aspect={@face.width() / @face.height()}
+  >
+    <Slab look={game.relic.look} face={@face}/>
     <svg
       id="inscription"
       viewBox="0 0 {@face.width()} {@face.height()}"
       role="img"
-      aria-label={@letters}
+      aria-label={game.letters}
+      on.pointerdown={begin_press(event)}
+      on.pointermove={drag(event)}
+      on.pointerup={@press = none}
+      on.pointercancel={if @press.take() is some(canceled) { @selection = canceled.before }}
     >
-      for at, spot in @spots key at {
-        <g class="letter" style.translate="{spot.x}px {spot.y}px"><Glyph letter={@letters[at]}/></g>
-      }
+      <Chalk spots={@spots} selection={@selection}/>
+      <Letters spots={@spots}/>
     </svg>
   </div>
 }

@@ -1,0 +1,36 @@
+// Steps that the page tests share. Most of them play the doorstep, which is carved like this:
+//
+//      0  T O R S E L A M I K
+//     10  U N S E L A M I K U
+//     20  N A M I A M I T O R
+import test_tabs { BrowserTab, css }
+
+// Where the page has drawn a letter's middle.
+pub fn position(tab: BrowserTab, at: Int) -> (F64, F64) {
+  style = tab.attribute(css(".letters > :nth-child({at + 1})"), "style") else panic("no style")
+  numbers =
+    style.replace("px", " ").replace(":", " ").words().list().filter_map(word => word.to_float())
+  (numbers[0], numbers[1])
+}
+
+pub fn point_at(tab: BrowserTab, at: Int) {
+  (x, y) = position(tab, at)
+  tab.point_at(css("#inscription"), x + 5.0, y)
+}
+
+pub fn select(tab: BrowserTab, first: Int, last: Int) {
+  point_at(tab, first)
+  tab.pointer_down()
+  point_at(tab, last)
+  tab.pointer_up()
+}
+
+// The first and last letters that each rectangle of a highlight covers, as in "3-9".
+pub fn covered(tab: BrowserTab, kind: Str) -> List<Text> {
+  letters = tab.bounding_boxes(css(".letter"))
+  tab.bounding_boxes(css(".{kind} rect")).map(box => {
+    first = letters.find_where(letter => letter.overlaps(box)) else panic("it covers no letter")
+    last = letters.find_last_where(letter => letter.overlaps(box)) else first
+    "{first}-{last}"
+  })
+}

@@ -1,0 +1,50 @@
+// The letters that the player has picked out for a question.
+import ./question { Question, Stretch }
+
+// One tap leaves a stretch open, for a second tap to end. Once a splice has been asked about it's
+// spent, so that the next question isn't a splice by accident.
+type Phase = open | closed | spent
+
+pub type Selection {
+  // The first half of a splice.
+  pub readonly held: Stretch? = none,
+  pub readonly stretch: Stretch? = none,
+  phase: Phase = :closed,
+}
+
+pub fn Selection.new() -> Selection { Selection {} }
+
+pub fn Selection.asked(question: Question) -> Selection {
+  match question.second {
+    some(second) => Selection { held: question.first, stretch: second, phase: :spent }
+    none => Selection { stretch: question.first, phase: :spent }
+  }
+}
+
+pub fn Selection.is_open(self) -> Bool { @phase == :open }
+
+pub fn Selection.sweep(edit self, start: Size, end: Size) {
+  if @phase == :spent { @held = none }
+  @stretch = Stretch.between(start, end)
+  @phase = :closed
+}
+
+pub fn Selection.tap(edit self, at: Size) {
+  if @phase == :open and @stretch is some(begun) {
+    @stretch = if begun.from == at { none } else { Stretch.between(begun.from, at) }
+    @phase = :closed
+  } else {
+    @sweep(at, at)
+    @phase = :open
+  }
+}
+
+// Holds the stretch for splicing, or goes back to the one that was held.
+pub fn Selection.toggle_splice(edit self) {
+  self = if @held is none { Selection { held: @stretch } } else { Selection { stretch: @held } }
+}
+
+pub fn Selection.question(self) -> Question? {
+  last = try @stretch
+  if @held is some(first) { Question { first, second: last } } else { Question { first: last } }
+}

@@ -1,0 +1,35 @@
+import test_tabs { css, open_tab }
+import ../playing { covered, point_at, position, select }
+
+with test_tabs
+
+test "a drag selects across rows, and outlines the other appearances" {
+  tab = open_tab("/")
+  select(tab, 11, 9)
+  expect covered(tab, "selected") == ["9-9", "10-11"]
+  expect covered(tab, "echo") == ["18-19", "20-20"]
+  point_at(tab, 25)
+  expect covered(tab, "selected") == ["9-9", "10-11"]
+}
+
+test "clicking both ends selects a stretch, but a drag after one click starts afresh" {
+  tab = open_tab("/")
+  select(tab, 6, 6)
+  select(tab, 8, 8)
+  expect covered(tab, "selected") == ["6-8"]
+  expect covered(tab, "echo") == ["15-17", "21-23", "24-26"]
+  select(tab, 0, 0)
+  select(tab, 27, 29)
+  expect covered(tab, "selected") == ["27-29"]
+}
+
+test "a touch that's interrupted leaves the selection as it was" {
+  tab = open_tab("/")
+  select(tab, 0, 2)
+  (x, y) = position(tab, 12)
+  tab.finger_down(css("#inscription"), x, y)
+  tab.finger_move(css("#inscription"), x + 84.0, y)
+  expect covered(tab, "selected") == ["12-14"]
+  tab.cancel_touch()
+  expect covered(tab, "selected") == ["0-2"]
+}
