@@ -7,10 +7,19 @@
   --font-heading: var(--font-sans);
   --font-size: 1.0625rem;
   --radius: 0.5rem;
+  --page-width: 88rem;
   --gold: #ecbd6b;
+  --wood: #261d16;
+  --paper: #f5ecd7;
+  --ink: #33261a;
+  --faded-ink: #6b5a45;
+
+  /* It leans back, shoves a little too far, and settles. */
+  --shoulder: cubic-bezier(0.5, -0.3, 0.25, 1.5);
 }
 
-body { background: radial-gradient(90rem 50rem at 30% 25%, #3a2e24, #1b1511 65%) #1b1511 }
+/* Letters of the invented language, wherever they aren't carved. */
+.ancient { font-weight: 700; letter-spacing: 0.1em; overflow-wrap: anywhere; text-transform: uppercase }
 
 .rock-sandstone { --rock: #e3c596 }
 .rock-limestone { --rock: #e6ddc0 }
@@ -18,3 +27,7 @@ body { background: radial-gradient(90rem 50rem at 30% 25%, #3a2e24, #1b1511 65%)
 .rock-clay { --rock: #e6b291 }
 .rock-granite { --rock: #c3cad1 }
 .rock-greenstone { --rock: #c0ccb0 }
+
+@media (prefers-reduced-motion: reduce) {
+  * { animation: none !important; transition: none !important }
+}

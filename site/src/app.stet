@@ -1,8 +1,8 @@
-import ./rules/selection { Selection }
-import ./views/inscription { Inscription }
+import ./views/workshop { Workshop }
 
 view Page() {
-  var selection = Selection()
-
-  <main class="dark"><Inscription selection={edit @selection}/></main>
+  <div class="page dark">
+    <header><h1>"Where the Spaces Go"</h1></header>
+    <Workshop/>
+  </div>
 }

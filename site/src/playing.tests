@@ -34,3 +34,10 @@ pub fn covered(tab: BrowserTab, kind: Str) -> List<Text> {
     "{first}-{last}"
   })
 }
+
+// Returns "Yes." or "No."
+pub fn ask(tab: BrowserTab, first: Int, last: Int) -> ignorable Text {
+  select(tab, first, last)
+  tab.click("Ask him")
+  tab.texts(css(".remark strong")).join("")
+}

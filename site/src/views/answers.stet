@@ -1,0 +1,35 @@
+// The questions that have been asked, newest first. Choosing one selects its letters again.
+import ../game
+import ../rules/notebook { Answer }
+import ../rules/question { Question }
+
+pub view Answers(on.choose: Question) {
+  <section class="answers" aria-label="His answers">
+    <header>
+      <h2>"His answers"</h2><span id="cost">{game.cost.with_noun("question", "questions")}</span>
+    </header>
+    if game.answers.is_empty() {
+      <p class="aside">"Nothing asked yet. A yes may mean one word, or several in a row."</p>
+    }
+    <ol>
+      for answer in game.answers.reversed() key answer.letters {
+        <li><AnswerButton answer={answer} on.choose={on.choose(answer.question)}/></li>
+      }
+    </ol>
+  </section>
+}
+
+view AnswerButton(answer: Answer, on.choose) {
+  <button class="plain answer" class.is-yes={answer.is_yes} on.click={on.choose()}>
+    <span class="ancient">{with_seam(answer)}</span>
+    <em>
+      if answer.is_yes { " yes" } else { " no" }
+    </em>
+  </button>
+}
+
+fn with_seam(answer: Answer) -> Text {
+  if answer.question.second is none { return answer.letters }
+  seam = answer.question.first.to - answer.question.first.from
+  "{answer.letters[..seam]}+{answer.letters[seam..]}"
+}

@@ -1,0 +1,21 @@
+// Everything for one stone: the stone itself, the bench below it and the notebook beside it.
+import ../game
+import ../rules/selection { Selection }
+import ./answers { Answers }
+import ./bench { Bench }
+import ./inscription { Inscription }
+
+pub view Workshop() {
+  var selection = Selection()
+
+  <main>
+    <div class="floor">
+      <hgroup><h2>{game.relic.title}</h2><p>{game.relic.caption}</p></hgroup>
+      <Inscription selection={edit @selection}/>
+      <Bench selection={edit @selection}/>
+    </div>
+    <aside class="notebook light" aria-label="Your notebook">
+      <Answers on.choose={@selection = Selection.asked(value)}/>
+    </aside>
+  </main>
+}
