@@ -3,6 +3,7 @@ import json { Json }
 import storage
 import ./rules/notebook { Notebook }
 import ./rules/question { Question }
+import ./rules/reading { space_out }
 import ./rules/stone { Stone }
 import ./stones/gallery
 
@@ -15,6 +16,7 @@ live shelf = storage.slot("shelf", Shelf {})
 pub live relic = gallery.relics[0]
 pub live letters = @relic.stone.letters
 pub live notes = notebook_for(@relic.stone)
+pub live pieces = space_out(@notes.pencil.words(), @letters)
 pub live answers = @notes.answers(@relic.stone)
 pub live cost = @notes.cost(@relic.stone)
 
@@ -35,3 +37,7 @@ pub fn recall(question: Question) -> Bool? { @notes.recall(@relic.stone, questio
 pub fn ask(question: Question) {
   _ = change((notebook, stone) => notebook.ask(stone, question))
 }
+
+pub fn write(word: Str) { change((notebook, _) => notebook.pencil.write(word)) }
+
+pub fn erase(word: Str) { change((notebook, _) => notebook.pencil.erase(word)) }

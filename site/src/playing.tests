@@ -41,3 +41,26 @@ pub fn ask(tab: BrowserTab, first: Int, last: Int) -> ignorable Text {
   tab.click("Ask him")
   tab.texts(css(".remark strong")).join("")
 }
+
+pub fn write(tab: BrowserTab, first: Int, last: Int) {
+  select(tab, first, last)
+  tab.click("Write it down")
+}
+
+// Reads the stone back from where its letters are drawn, with a slash between rows.
+pub fn spacing(tab: BrowserTab, letters: Str = "torselamikunselamikunamiamitor") -> Text {
+  spots = List.filled_by(letters.size, at => position(tab, at))
+  usual_step = spots[1].0 - spots[0].0
+  var text: Text = letters[..1]
+  for at in 1..letters.size {
+    if spots[at].1 != spots[at - 1].1 {
+      text.add("/")
+    } else if spots[at].0 - spots[at - 1].0 > usual_step + 1.0 {
+      text.add(" ")
+    }
+
+    text.add(letters[at..at + 1])
+  }
+
+  text
+}

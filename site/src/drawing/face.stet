@@ -97,3 +97,13 @@ pub fn bands(spots: [Spot], stretch: Stretch) -> List<Band> {
 
   found
 }
+
+// The middle of the gap between a letter and the one before it. Between rows, that's at the end of
+// the upper one.
+pub fn gap_before(spots: [Spot], at: Int) -> Spot {
+  (left, right) = (spots[at - 1], spots[at])
+  Spot {
+    ..left,
+    x: if left.y == right.y { (left.x + right.x) / 2.0 } else { left.x + letter_width * 0.7 },
+  }
+}

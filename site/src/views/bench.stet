@@ -67,6 +67,7 @@ fn advice(selection: Selection) -> Text {
 
 table icon_for(command: Command) -> icons.Drawing {
   :ask    => icons.message_circle
+  :write  => icons.notebook_pen
   :splice => icons.link
   :clear  => icons.x
 }

@@ -1,19 +1,41 @@
 // The layers that are drawn over the bare stone.
-import ../drawing/face { Spot, bands }
+import ../drawing/face { Spot, bands, gap_before, spaces_after }
 import ../drawing/glyph { Glyph }
+import ../drawing/pigments { pigment_color }
 import ../game
 import ../rules/question { Stretch }
 import ../rules/reading { appearances }
 import ../rules/selection { Selection }
 
+// For each letter, the color of the listed word that covers it.
+live paints: List<Literal?> = game.pieces.flat_map(piece => {
+  List.filled(piece.text.size, game.notes.pencil.pigment_of(piece.text).map(pigment_color))
+})
+
 pub view Letters(spots: [Spot]) {
   <g class="letters">
     for at, spot in spots key at {
-      <g class="letter" style.translate="{spot.x}px {spot.y}px">
+      <g
+        class="letter"
+        style.translate="{spot.x}px {spot.y}px"
+        style.--paint={@paints[at]}
+        style.--at={at}
+      >
         <Glyph letter={game.letters[at]}/>
       </g>
     }
   </g>
+}
+
+// A wedge is driven into each space, which also shows one that falls at the end of a row.
+pub view Wedges(spots: [Spot]) {
+  for at, has_space in spaces_after(game.pieces) key at {
+    if not has_space { continue }
+    gap = gap_before(spots, at + 1)
+    <g class="wedge" style.translate="{gap.x}px {gap.y}px" style.--at={at}>
+      <path d="M-4-4H4L0 5Z"/>
+    </g>
+  }
 }
 
 // The selection, and an outline wherever else its letters appear.

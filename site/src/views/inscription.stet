@@ -1,9 +1,9 @@
 // The stone, and the gestures that select its letters.
-import ../drawing/face { Face, letter_near }
+import ../drawing/face { Face, letter_near, spaces_after }
 import ../drawing/slab { Slab }
 import ../game
 import ../rules/selection { Selection }
-import ./carving { Chalk, Letters }
+import ./carving { Chalk, Letters, Wedges }
 
 // A pointer that's down on the stone. If the browser takes it away to scroll, `before` comes back.
 data Press { pointer: Int, start: Size, before: Selection, is_drag: Bool = false }
@@ -11,7 +11,7 @@ data Press { pointer: Int, start: Size, before: Selection, is_drag: Bool = false
 pub view Inscription(edit selection: Selection) {
   var press: Press? = none
   live face = Face(game.letters.size, false)
-  live spots = @face.spots(List.filled(game.letters.size, false))
+  live spots = @face.spots(spaces_after(game.pieces))
 
   fn letter_under(event: PointerEvent) -> Size {
     scale = @face.width() / event.width
@@ -50,6 +50,7 @@ pub view Inscription(edit selection: Selection) {
     >
       <Chalk spots={@spots} selection={@selection}/>
       <Letters spots={@spots}/>
+      <Wedges spots={@spots}/>
     </svg>
   </div>
 }

@@ -4,6 +4,7 @@ import ../rules/selection { Selection }
 import ./answers { Answers }
 import ./bench { Bench }
 import ./inscription { Inscription }
+import ./word_list { WordList }
 
 pub view Workshop() {
   var selection = Selection()
@@ -15,6 +16,7 @@ pub view Workshop() {
       <Bench selection={edit @selection}/>
     </div>
     <aside class="notebook light" aria-label="Your notebook">
+      <WordList/>
       <Answers on.choose={@selection = Selection.asked(value)}/>
     </aside>
   </main>

@@ -1,0 +1,32 @@
+// What the player's own findings say about a listed word. None of it tells them anything that they
+// couldn't work out from the rules and the answers that they've paid for.
+import ./division { divides }
+import ./notebook { Notebook }
+import ./reading { Piece }
+import ./stone { Stone }
+
+pub table Evidence | is_against: Bool | note: Str {
+  refused          | true             | "he said no"
+  compound         | true             | "made of your other words"
+  unused           | true             | "crowded out by other words"
+  used_once        | true             | "real words appear twice"
+  accepted         | false            | "he said yes"
+  unasked          | false            | "not asked"
+}
+
+pub fn uses_of(word: Str, pieces: [Piece]) -> Int {
+  pieces.count(piece => piece.is_word and piece.text == word)
+}
+
+pub fn evidence_on(word: Str, pieces: [Piece], notes: Notebook, stone: Stone) -> Evidence {
+  answer = notes.recall(stone, word)
+  if answer == false { return :refused }
+
+  // If a real word divided into others, the inscription would have a second division.
+  if divides(notes.pencil.words().filter(other => other != word), word) { return :compound }
+  match uses_of(word, pieces) {
+    0 => :unused
+    1 => :used_once
+    else => if answer == true { :accepted } else { :unasked }
+  }
+}

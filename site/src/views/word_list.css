@@ -1,0 +1,16 @@
+section { outline: none }
+ul { margin: 0; padding: 0; list-style: none }
+
+li {
+  display: flex;
+  align-items: center;
+  gap: 0.4rem;
+  margin: 0;
+  padding: 0.1rem 0;
+  border-bottom: 1px solid #33261a26;
+}
+
+.uses, em { color: var(--faded-ink); font-size: 0.88rem }
+em { flex: 1; line-height: 1.05; text-align: right }
+em.against { color: #a3260e }
+button { flex: none }

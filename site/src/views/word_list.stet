@@ -1,0 +1,43 @@
+import icons { Icon }
+import ../game
+import ../rules/evidence { evidence_on, uses_of }
+import ../rules/pencil { Entry }
+import ../drawing/pigments { pigment_color }
+
+pub view WordList() {
+  live entries = game.notes.pencil.entries
+
+  <section id="words" tabindex="-1" aria-label="Your words">
+    <header>
+      <h2>"Your words"</h2>
+      <span id="word-count">
+        "{@entries.size} listed · he knows {game.relic.stone.vocabulary_size()}"
+      </span>
+    </header>
+    if @entries.is_empty() {
+      <p class="aside">
+        "Every word is on the stone at least twice, so look for letters that repeat. Write down a guess, and spaces will open around it."
+      </p>
+    }
+    <ul>
+      for entry in @entries { <WordRow entry={entry}/> }
+    </ul>
+  </section>
+}
+
+view WordRow(entry: Entry) {
+  live found = evidence_on(entry.word, game.pieces, game.notes, game.relic.stone)
+
+  <li>
+    <span class="ancient" style.color={pigment_color(entry.pigment)}>{entry.word}</span>
+    <span class="uses">" ×{uses_of(entry.word, game.pieces)} "</span>
+    <em class.against={@found.is_against}>{@found.note}</em>
+    <button
+      class="ghost icon small"
+      aria-label="Erase {entry.word}"
+      on.click={game.erase(entry.word)}
+    >
+      <Icon name={icons.eraser}/>
+    </button>
+  </li>
+}
