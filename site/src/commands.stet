@@ -6,6 +6,7 @@ pub table Command | label: Str {
   ask             | "Ask him"
   write           | "Write it down"
   splice          | "Splice"
+  pencil          | "Pencil"
   clear           | "Clear"
 }
 
@@ -13,29 +14,37 @@ pub fn Command.applies_to(self, selection: Selection) -> Bool {
   match self {
     :ask => selection.question() is not none
     :write => new_word(selection) is not none
+    :pencil => true
     :splice | :clear => selection.held is not none or selection.stretch is not none
+  }
+}
+
+// This is none for a command that isn't a toggle.
+pub fn Command.is_on(self, selection: Selection) -> Bool? {
+  match self {
+    :splice => selection.held is not none
+    :pencil => selection.is_penciling()
+    else => none
   }
 }
 
 // Carries out the command, and returns the selection that it leaves.
 pub fn Command.run(self, take selection: Selection) -> Selection {
   match self {
-    :ask => {
-      question = selection.question() else return selection
+    :ask => if selection.question() is some(question) {
       game.ask(question)
-      Selection.asked(question)
+      return Selection.asked(question)
     }
-    :write => {
-      word = new_word(selection) else return selection
+    :write => if new_word(selection) is some(word) {
       game.write(word)
-      Selection()
+      return Selection()
     }
-    :splice => {
-      selection.toggle_splice()
-      selection
-    }
-    :clear => Selection()
+    :splice => selection.toggle_splice()
+    :pencil => selection.toggle_pencil()
+    :clear => return Selection()
   }
+
+  selection
 }
 
 // A word is one unbroken stretch of the stone, so a splice can't be written down.

@@ -41,3 +41,5 @@ pub fn ask(question: Question) {
 pub fn write(word: Str) { change((notebook, _) => notebook.pencil.write(word)) }
 
 pub fn erase(word: Str) { change((notebook, _) => notebook.pencil.erase(word)) }
+
+pub fn toggle_mark(at: Size) { change((notebook, _) => notebook.pencil.toggle_mark(at)) }

@@ -107,3 +107,10 @@ pub fn gap_before(spots: [Spot], at: Int) -> Spot {
     x: if left.y == right.y { (left.x + right.x) / 2.0 } else { left.x + letter_width * 0.7 },
   }
 }
+
+// The nearest gap between two letters, as the position of the letter after it.
+pub fn gap_near(spots: [Spot], x: F64, y: F64) -> Size? {
+  letter = letter_near(spots, x, y)
+  gap = if x < spots[letter].x { letter } else { letter + 1 }
+  if 0 < gap < spots.size { gap } else { none }
+}

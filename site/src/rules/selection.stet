@@ -2,8 +2,9 @@
 import ./question { Question, Stretch }
 
 // One tap leaves a stretch open, for a second tap to end. Once a splice has been asked about it's
-// spent, so that the next question isn't a splice by accident.
-type Phase = open | closed | spent
+// spent, so that the next question isn't a splice by accident. While the pencil is in hand, nothing
+// is selected.
+type Phase = open | closed | spent | penciling
 
 pub type Selection {
   // The first half of a splice.
@@ -22,6 +23,12 @@ pub fn Selection.asked(question: Question) -> Selection {
 }
 
 pub fn Selection.is_open(self) -> Bool { @phase == :open }
+
+pub fn Selection.is_penciling(self) -> Bool { @phase == :penciling }
+
+pub fn Selection.toggle_pencil(edit self) {
+  self = Selection { phase: if @is_penciling() { :closed } else { :penciling } }
+}
 
 pub fn Selection.sweep(edit self, start: Size, end: Size) {
   if @phase == :spent { @held = none }

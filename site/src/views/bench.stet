@@ -8,6 +8,7 @@ import ../rules/selection { Selection }
 
 table Remark | mood: Mood | opening: Str | rest: Str {
   greeting   | :waiting   | ""           | "Show me some letters, and I'll say whether they divide wholly into words."
+  pencil     | :waiting   | ""           | "Scribble all you like. I pay no heed to pencil."
   listening  | :waiting   | ""           | "Those? Ask, if you want to know."
   yes        | :nodding   | "Yes."       | "That divides wholly into words I know."
   no         | :refusing  | "No."        | "However I cut that, something is left over."
@@ -15,6 +16,7 @@ table Remark | mood: Mood | opening: Str | rest: Str {
 
 // His remark follows from the selection, so an answer is never shown beside other letters.
 fn remark_on(selection: Selection) -> Remark {
+  if selection.is_penciling() { return :pencil }
   question = selection.question() else return :greeting
   is_yes = game.recall(question) else return :listening
   if is_yes { :yes } else { :no }
@@ -54,6 +56,8 @@ view Tray(selection: Selection) {
 
 fn advice(selection: Selection) -> Text {
   match (selection.held, selection.stretch) {
+    (none, none) if selection.is_penciling() =>
+      "Tap between two letters to make a mark, or to rub one out."
     (none, none) => "Drag across some letters, or tap the first and then the last."
     (some(_), none) => "Now select a second stretch to join to it."
     (some(_), some(_)) => "He reads a splice as one run of letters."
@@ -69,6 +73,7 @@ table icon_for(command: Command) -> icons.Drawing {
   :ask    => icons.message_circle
   :write  => icons.notebook_pen
   :splice => icons.link
+  :pencil => icons.pencil
   :clear  => icons.x
 }
 
@@ -76,7 +81,7 @@ view CommandButton(command: Command, edit selection: Selection) {
   <button
     class.primary={command == :ask}
     disabled={not command.applies_to(@selection)}
-    aria-pressed={if command == :splice { @selection.held is not none }}
+    aria-pressed={command.is_on(@selection)}
     on.click={@selection = command.run(@selection)}
   >
     <Icon name={icon_for(command)} class="wide-only"/>{command.label}

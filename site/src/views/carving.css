@@ -1,9 +1,10 @@
 .selected { fill: #fffdf4d0; stroke: #4a2f14; stroke-width: 2 }
 .held { fill: #b5dcf7d0; stroke: #1d4f78; stroke-width: 2 }
 .echo { fill: #fffdf459; stroke: #4a2f14b0; stroke-width: 1.5; stroke-dasharray: 5 5 }
+.mark { fill: none; stroke: #30343dc0; stroke-width: 1.6; stroke-linecap: round }
 
 /* Each letter moves a moment after the one before it, so that a shove ripples down the stone. */
-.letter, .wedge { transition: translate 0.65s calc(var(--at) * 4ms) var(--shoulder) }
+.letter, .wedge, .mark { transition: translate 0.65s calc(var(--at) * 4ms) var(--shoulder) }
 
 .wedge path {
   fill: color-mix(in oklab, var(--rock) 40%, #24170c);

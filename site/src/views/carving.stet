@@ -38,6 +38,18 @@ pub view Wedges(spots: [Spot]) {
   }
 }
 
+pub view PencilMarks(spots: [Spot]) {
+  for at in 1..spots.size if game.notes.pencil.marks.has(at) {
+    gap = gap_before(spots, at)
+    <path
+      class="mark"
+      style.translate="{gap.x}px {gap.y}px"
+      style.--at={at}
+      d="M2-28Q-1 0-1 28M0 24 1-24"
+    />
+  }
+}
+
 // The selection, and an outline wherever else its letters appear.
 pub view Chalk(spots: [Spot], selection: Selection) {
   if selection.held is some(held) { <Highlight kind="held" spots={spots} stretch={held}/> }

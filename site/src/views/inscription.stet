@@ -1,9 +1,9 @@
 // The stone, and the gestures that select its letters.
-import ../drawing/face { Face, letter_near, spaces_after }
+import ../drawing/face { Face, gap_near, letter_near, spaces_after }
 import ../drawing/slab { Slab }
 import ../game
 import ../rules/selection { Selection }
-import ./carving { Chalk, Letters, Wedges }
+import ./carving { Chalk, Letters, PencilMarks, Wedges }
 
 // A pointer that's down on the stone. If the browser takes it away to scroll, `before` comes back.
 data Press { pointer: Int, start: Size, before: Selection, is_drag: Bool = false }
@@ -22,15 +22,23 @@ pub view Inscription(edit selection: Selection) {
     if event.button != 0 { return }
     start = letter_under(event)
     @press = Press { pointer: event.id, start, before: @press?.before else @selection }
-    @selection.tap(start)
+    if not @selection.is_penciling() { @selection.tap(start) }
   }
 
   fn drag(event: PointerEvent) {
+    if @selection.is_penciling() { return }
     held = @press else return
     at = letter_under(event)
     if event.id != held.pointer or (at == held.start and not held.is_drag) { return }
     @press = Press { ..held, is_drag: true }
     @selection.sweep(held.start, at)
+  }
+
+  // A mark waits for the release, since the press may turn out to be a scroll.
+  fn end_press(event: PointerEvent) {
+    if @press.take() is none or not @selection.is_penciling() { return }
+    scale = @face.width() / event.width
+    if gap_near(@spots, event.x * scale, event.y * scale) is some(gap) { game.toggle_mark(gap) }
   }
 
   <div
@@ -45,12 +53,13 @@ pub view Inscription(edit selection: Selection) {
       aria-label={game.letters}
       on.pointerdown={begin_press(event)}
       on.pointermove={drag(event)}
-      on.pointerup={@press = none}
+      on.pointerup={end_press(event)}
       on.pointercancel={if @press.take() is some(canceled) { @selection = canceled.before }}
     >
       <Chalk spots={@spots} selection={@selection}/>
       <Letters spots={@spots}/>
       <Wedges spots={@spots}/>
+      <PencilMarks spots={@spots}/>
     </svg>
   </div>
 }

@@ -1,5 +1,5 @@
 import test_tabs { css, open_tab }
-import ../playing { covered, point_at, position, select }
+import ../playing { ask, covered, point_at, position, select }
 
 with test_tabs
 
@@ -32,4 +32,23 @@ test "a touch that's interrupted leaves the selection as it was" {
   expect covered(tab, "selected") == ["12-14"]
   tab.cancel_touch()
   expect covered(tab, "selected") == ["0-2"]
+}
+
+test "the pencil marks the gap that's tapped, and a second tap rubs it out" {
+  tab = open_tab("/")
+  tab.click("Pencil")
+  for letter in [2, 14, 29, 2] { select(tab, letter, letter) }
+  expect tab.count(css(".selected")) == 0
+  tab.reload()
+  letters = tab.bounding_boxes(css(".letter"))
+  expect letters[14].x < tab.bounding_box(css(".mark")).x < letters[15].x
+}
+
+test "pencil marks never affect his answers" {
+  tab = open_tab("/")
+  tab.click("Pencil")
+  for letter in [0, 2, 5] { select(tab, letter, letter) }
+  tab.click("Pencil")
+  expect [ask(tab, 0, 2), ask(tab, 3, 5)] == ["Yes.", "No."]
+  expect tab.count(css(".mark")) == 3
 }
