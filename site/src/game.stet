@@ -1,6 +1,7 @@
 // The stone that's being played, and the notebooks that the browser keeps.
 import json { Json }
 import storage
+import ./rules/laurels { Allowance }
 import ./rules/notebook { Notebook }
 import ./rules/question { Question }
 import ./rules/reading { space_out }
@@ -18,6 +19,9 @@ pub live letters = @relic.stone.letters
 pub live notes = notebook_for(@relic.stone)
 pub live pieces = space_out(@notes.pencil.words(), @letters)
 pub live answers = @notes.answers(@relic.stone)
+pub live stage = @notes.stage(@relic.stone)
+pub live is_solved = @stage == :solved
+pub live allowance = Allowance(@relic.stone.vocabulary_size())
 pub live cost = @notes.cost(@relic.stone)
 
 pub fn notebook_for(stone: Stone) -> Notebook {
@@ -43,3 +47,7 @@ pub fn write(word: Str) { change((notebook, _) => notebook.pencil.write(word)) }
 pub fn erase(word: Str) { change((notebook, _) => notebook.pencil.erase(word)) }
 
 pub fn toggle_mark(at: Size) { change((notebook, _) => notebook.pencil.toggle_mark(at)) }
+
+pub fn show_reading() {
+  _ = change((notebook, stone) => notebook.show_reading(stone))
+}

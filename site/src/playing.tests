@@ -64,3 +64,8 @@ pub fn spacing(tab: BrowserTab, letters: Str = "torselamikunselamikunamiamitor")
 
   text
 }
+
+pub fn solve_doorstep(tab: BrowserTab) {
+  for (first, last) in [(0, 2), (3, 8), (9, 11), (21, 23)] { write(tab, first, last) }
+  tab.click("Show him your reading")
+}

@@ -62,6 +62,18 @@ pub fn Notebook.is_solved(self, stone: Stone) -> Bool {
   @readings_shown.any(words => stone.reads_as(words))
 }
 
+// How far the player has got. A reading is `ready` if it covers the stone and hasn't been shown
+// yet.
+pub type Stage = loose(letters: Int) | ready | refused | solved
+
+pub fn Notebook.stage(self, stone: Stone) -> Stage {
+  if @is_solved(stone) { return :solved }
+  pieces = space_out(@pencil.words(), stone.letters)
+  loose = pieces.count(piece => not piece.is_word)
+  if loose > 0 { return :loose(loose) }
+  if @readings_shown.has(pieces.map(piece => piece.text)) { :refused } else { :ready }
+}
+
 // The number of questions spent. A reading that he refused counts as one.
 pub fn Notebook.cost(self, stone: Stone) -> Int {
   @answers(stone).size + @readings_shown.count(words => not stone.reads_as(words))

@@ -14,21 +14,5 @@
 .is-nodding { color: #a6dd8e }
 .is-refusing { color: #ff9c85 }
 
-.tray { grid-area: tray; display: flex; flex-wrap: wrap; align-items: center; gap: 2px; min-height: 2.75rem }
-.tray small { color: var(--muted-foreground); font-size: 0.95rem }
-
-.rubbing {
-  max-width: 100%;
-  overflow: hidden;
-  padding: 0.15rem 0.5rem;
-  border-radius: 0.3rem;
-  background: var(--paper);
-  color: var(--ink);
-  font-size: 1.35rem;
-  text-overflow: ellipsis;
-}
-
-.rubbing.held { background: #b5dcf7 }
-.rubbing:last-of-type { margin-right: 0.6rem }
-
-.commands { grid-area: commands; display: flex; flex-wrap: wrap; gap: 0.5rem }
+.result { grid-area: tray; display: flex; align-items: center; gap: 0.8rem; min-height: 2.75rem; margin: 0; font-size: 1.7rem }
+.result small { font-size: 1.05rem }

@@ -1,23 +1,33 @@
-// The stonecutter's bench: what he says, the letters in front of him, and what to do with them.
-import icons { Icon }
-import ../commands { Command }
+// The stonecutter's bench, and what he says from behind it.
 import ../drawing/stonecutter { Mood, Stonecutter }
 import ../game
-import ../rules/reading { appearances }
+import ../rules/notebook { Stage }
 import ../rules/selection { Selection }
+import ./controls { Controls }
+import ./score { Laurels }
 
 table Remark | mood: Mood | opening: Str | rest: Str {
   greeting   | :waiting   | ""           | "Show me some letters, and I'll say whether they divide wholly into words."
   pencil     | :waiting   | ""           | "Scribble all you like. I pay no heed to pencil."
   listening  | :waiting   | ""           | "Those? Ask, if you want to know."
+  expectant  | :waiting   | ""           | "No letters left over? Then show me how you read it."
+  misread    | :refusing  | "No."        | "That isn't where the spaces go. Look again at your words."
+  praise     | :pleased   | "Well read." | "That is where the spaces go."
   yes        | :nodding   | "Yes."       | "That divides wholly into words I know."
   no         | :refusing  | "No."        | "However I cut that, something is left over."
 }
 
+table remark_at(stage: Stage) -> Remark {
+  :ready   => :expectant
+  :refused => :misread
+  else     => :greeting
+}
+
 // His remark follows from the selection, so an answer is never shown beside other letters.
 fn remark_on(selection: Selection) -> Remark {
+  if game.is_solved { return :praise }
   if selection.is_penciling() { return :pencil }
-  question = selection.question() else return :greeting
+  question = selection.question() else return remark_at(game.stage)
   is_yes = game.recall(question) else return :listening
   if is_yes { :yes } else { :no }
 }
@@ -33,57 +43,13 @@ pub view Bench(edit selection: Selection) {
       }
       {@remark.rest}
     </p>
-    <Tray selection={@selection}/>
-    <div class="commands">
-      for command in Command.all {
-        <CommandButton command={command} selection={edit @selection}/>
-      }
-    </div>
+    if game.is_solved { <Result/> } else { <Controls selection={edit @selection}/> }
   </section>
 }
 
-view Tray(selection: Selection) {
-  <div class="tray">
-    if selection.held is some(held) {
-      <span class="rubbing held ancient">{held.on(game.letters)}</span>
-    }
-    if selection.stretch is some(stretch) {
-      <span class="rubbing ancient">{stretch.on(game.letters)}</span>
-    }
-    <small>{advice(selection)}</small>
-  </div>
-}
-
-fn advice(selection: Selection) -> Text {
-  match (selection.held, selection.stretch) {
-    (none, none) if selection.is_penciling() =>
-      "Tap between two letters to make a mark, or to rub one out."
-    (none, none) => "Drag across some letters, or tap the first and then the last."
-    (some(_), none) => "Now select a second stretch to join to it."
-    (some(_), some(_)) => "He reads a splice as one run of letters."
-    (none, some(_)) if selection.is_open() => "Tap another letter to end the stretch there."
-    (none, some(stretch)) => match appearances(stretch.on(game.letters), game.letters).size {
-      1 => "Appears only here."
-      count => "Appears {count} times."
-    }
-  }
-}
-
-table icon_for(command: Command) -> icons.Drawing {
-  :ask    => icons.message_circle
-  :write  => icons.notebook_pen
-  :splice => icons.link
-  :pencil => icons.pencil
-  :clear  => icons.x
-}
-
-view CommandButton(command: Command, edit selection: Selection) {
-  <button
-    class.primary={command == :ask}
-    disabled={not command.applies_to(@selection)}
-    aria-pressed={command.is_on(@selection)}
-    on.click={@selection = command.run(@selection)}
-  >
-    <Icon name={icon_for(command)} class="wide-only"/>{command.label}
-  </button>
+view Result() {
+  <p class="result">
+    <Laurels count={game.allowance.laurels(game.cost)}/>
+    <small>"Read in {game.cost.with_noun("question", "questions")}."</small>
+  </p>
 }

@@ -1,5 +1,5 @@
 import test_tabs { css, open_tab }
-import ../playing { ask, covered, select }
+import ../playing { ask, covered, select, solve_doorstep, write }
 
 with test_tabs
 
@@ -43,4 +43,35 @@ test "two tabs write in the same notebook" {
   ask(other, 3, 5)
   one.click("Ask him")
   expect other.texts(css(".answer")) == ["tor yes", "sel no"]
+}
+
+test "a reading can be shown once no letter is loose, and a wrong one costs a question" {
+  tab = open_tab("/")
+  write(tab, 0, 2)
+  write(tab, 3, 11)
+  expect tab.texts(css("#loose")) == ["6 letters are not yet in a word."]
+  expect not tab.is_visible("Show him your reading")
+  write(tab, 21, 23)
+  tab.click("Show him your reading")
+  expect tab.has_text(css(".remark"), "No. That isn't where the spaces go.")
+  expect tab.texts(css("#cost")) == ["1 question"]
+  expect not tab.is_visible("Show him your reading")
+
+  tab.click("Erase selamikun")
+  write(tab, 3, 8)
+  write(tab, 9, 11)
+  tab.click("Show him your reading")
+  expect tab.texts(css(".result")) == ["Read in 1 question."]
+  expect tab.name_of(css(".result .laurels")) == "3 of 3 laurels"
+}
+
+test "one question over the allowance loses a laurel" {
+  tab = open_tab("/")
+  expect tab.texts(css("#allowance"))
+    == ["Three laurels for up to 5 questions, and two for up to 10."]
+  for last in 1..=6 { ask(tab, 0, last) }
+  solve_doorstep(tab)
+  tab.reload()
+  expect tab.texts(css(".remark strong")) == ["Well read."]
+  expect tab.name_of(css(".result .laurels")) == "2 of 3 laurels"
 }

@@ -22,6 +22,11 @@ pub view WordList() {
     <ul>
       for entry in @entries { <WordRow entry={entry}/> }
     </ul>
+    if not @entries.is_empty() and game.stage is :loose(count) {
+      <p id="loose" class="aside">
+        "{count.with_noun("letter is", "letters are")} not yet in a word."
+      </p>
+    }
   </section>
 }
 

@@ -4,6 +4,7 @@ import ../rules/selection { Selection }
 import ./answers { Answers }
 import ./bench { Bench }
 import ./inscription { Inscription }
+import ./score { Score }
 import ./word_list { WordList }
 
 pub view Workshop() {
@@ -18,6 +19,7 @@ pub view Workshop() {
     <aside class="notebook light" aria-label="Your notebook">
       <WordList/>
       <Answers on.choose={@selection = Selection.asked(value)}/>
+      <Score/>
     </aside>
   </main>
 }

@@ -1,0 +1,13 @@
+// Any stone that's read earns one laurel, and reading it in fewer questions earns more.
+
+pub data Allowance { for_three: Int, for_two: Int }
+
+pub fn Allowance.new(vocabulary_size: Int) -> Allowance {
+  Allowance { for_three: vocabulary_size + 1, for_two: vocabulary_size * 5 / 2 }
+}
+
+pub fn Allowance.laurels(self, questions: Int) -> Int {
+  if questions <= @for_three { 3 } else if questions <= @for_two { 2 } else { 1 }
+}
+
+expect [0, 5, 6, 10, 11].map(questions => Allowance(4).laurels(questions)) == [3, 3, 2, 2, 1]
