@@ -28,6 +28,10 @@
 .rock-granite { --rock: #c3cad1 }
 .rock-greenstone { --rock: #c0ccb0 }
 
+@keyframes appear {
+  from { opacity: 0 }
+}
+
 @media (prefers-reduced-motion: reduce) {
   * { animation: none !important; transition: none !important }
 }

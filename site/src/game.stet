@@ -51,3 +51,5 @@ pub fn toggle_mark(at: Size) { change((notebook, _) => notebook.pencil.toggle_ma
 pub fn show_reading() {
   _ = change((notebook, stone) => notebook.show_reading(stone))
 }
+
+pub fn start_over() { change((notebook, _) => notebook = Notebook {}) }

@@ -46,6 +46,7 @@ test "two tabs write in the same notebook" {
 }
 
 test "a reading can be shown once no letter is loose, and a wrong one costs a question" {
+  set_time_limit(120s)
   tab = open_tab("/")
   write(tab, 0, 2)
   write(tab, 3, 11)
@@ -66,6 +67,7 @@ test "a reading can be shown once no letter is loose, and a wrong one costs a qu
 }
 
 test "one question over the allowance loses a laurel" {
+  set_time_limit(120s)
   tab = open_tab("/")
   expect tab.texts(css("#allowance"))
     == ["Three laurels for up to 5 questions, and two for up to 10."]

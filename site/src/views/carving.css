@@ -5,6 +5,15 @@
 
 /* Each letter moves a moment after the one before it, so that a shove ripples down the stone. */
 .letter, .wedge, .mark { transition: translate 0.65s calc(var(--at) * 4ms) var(--shoulder) }
+.solved .letter { transition: 1.2s calc(var(--at) * 10ms) cubic-bezier(0.6, 0, 0.2, 1) }
+
+.meaning {
+  fill: #2e2013;
+  font-size: calc(9px + var(--columns) * 0.55px);
+  font-style: italic;
+  text-anchor: middle;
+  animation: appear 1s 1.6s backwards;
+}
 
 .wedge path {
   fill: color-mix(in oklab, var(--rock) 40%, #24170c);

@@ -2,6 +2,7 @@
 import ../drawing/face { Spot, bands, gap_before, spaces_after }
 import ../drawing/glyph { Glyph }
 import ../drawing/pigments { pigment_color }
+import ../drawing/poem { Label }
 import ../game
 import ../rules/question { Stretch }
 import ../rules/reading { appearances }
@@ -13,11 +14,12 @@ live paints: List<Literal?> = game.pieces.flat_map(piece => {
 })
 
 pub view Letters(spots: [Spot]) {
-  <g class="letters">
+  <g class="letters" class.solved={game.is_solved}>
     for at, spot in spots key at {
       <g
         class="letter"
         style.translate="{spot.x}px {spot.y}px"
+        style.scale={spot.scale}
         style.--paint={@paints[at]}
         style.--at={at}
       >
@@ -47,6 +49,12 @@ pub view PencilMarks(spots: [Spot]) {
       style.--at={at}
       d="M2-28Q-1 0-1 28M0 24 1-24"
     />
+  }
+}
+
+pub view Meanings(labels: [Label]) {
+  for index, label in labels key index {
+    <text class="meaning" x={label.x} y={label.y} dy="0.95em">{label.meaning}</text>
   }
 }
 

@@ -15,3 +15,5 @@
   user-select: none;
   -webkit-tap-highlight-color: transparent;
 }
+
+.solved #inscription { cursor: default }

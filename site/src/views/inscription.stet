@@ -1,9 +1,10 @@
 // The stone, and the gestures that select its letters.
 import ../drawing/face { Face, gap_near, letter_near, spaces_after }
+import ../drawing/poem { Poem }
 import ../drawing/slab { Slab }
 import ../game
 import ../rules/selection { Selection }
-import ./carving { Chalk, Letters, PencilMarks, Wedges }
+import ./carving { Chalk, Letters, Meanings, PencilMarks, Wedges }
 
 // A pointer that's down on the stone. If the browser takes it away to scroll, `before` comes back.
 data Press { pointer: Int, start: Size, before: Selection, is_drag: Bool = false }
@@ -11,7 +12,8 @@ data Press { pointer: Int, start: Size, before: Selection, is_drag: Bool = false
 pub view Inscription(edit selection: Selection) {
   var press: Press? = none
   live face = Face(game.letters.size, false)
-  live spots = @face.spots(spaces_after(game.pieces))
+  live poem = Poem(game.relic.verses, @face)
+  live spots = if game.is_solved { @poem.spots } else { @face.spots(spaces_after(game.pieces)) }
 
   fn letter_under(event: PointerEvent) -> Size {
     scale = @face.width() / event.width
@@ -19,7 +21,7 @@ pub view Inscription(edit selection: Selection) {
   }
 
   fn begin_press(event: PointerEvent) {
-    if event.button != 0 { return }
+    if event.button != 0 or game.is_solved { return }
     start = letter_under(event)
     @press = Press { pointer: event.id, start, before: @press?.before else @selection }
     if not @selection.is_penciling() { @selection.tap(start) }
@@ -43,6 +45,8 @@ pub view Inscription(edit selection: Selection) {
 
   <div
     class="stone rock-{game.relic.look.rock.name}"
+    class.solved={game.is_solved}
+    style.--columns={@face.columns}
     style.--aspect={@face.width() / @face.height()}
   >
     <Slab look={game.relic.look} face={@face}/>
@@ -56,10 +60,14 @@ pub view Inscription(edit selection: Selection) {
       on.pointerup={end_press(event)}
       on.pointercancel={if @press.take() is some(canceled) { @selection = canceled.before }}
     >
-      <Chalk spots={@spots} selection={@selection}/>
+      if not game.is_solved { <Chalk spots={@spots} selection={@selection}/> }
       <Letters spots={@spots}/>
-      <Wedges spots={@spots}/>
-      <PencilMarks spots={@spots}/>
+      if game.is_solved {
+        <Meanings labels={@poem.labels}/>
+      } else {
+        <Wedges spots={@spots}/>
+        <PencilMarks spots={@spots}/>
+      }
     </svg>
   </div>
 }

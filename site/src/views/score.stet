@@ -1,4 +1,5 @@
 import icons { Icon }
+import widgets/dialog
 import ../game
 
 pub view Laurels(count: Int) {
@@ -15,5 +16,24 @@ pub view Score() {
     <p id="allowance" class="aside">
       "Three laurels for up to {game.allowance.for_three} questions, and two for up to {game.allowance.for_two}."
     </p>
+    <button
+      class="ghost icon"
+      aria-label="Start this stone over"
+      data-tip="Start this stone over"
+      on.click={await offer_to_start_over()}
+    >
+      <Icon name={icons.rotate_ccw}/>
+    </button>
   </footer>
+}
+
+fn offer_to_start_over() {
+  is_sure = await dialog.confirm(
+    "Start this stone over?",
+    detail: "Its words, marks, answers and laurels will be wiped.",
+    accept: "Start over",
+    decline: "Keep my notes",
+    is_destructive: true,
+  )
+  if is_sure { game.start_over() }
 }

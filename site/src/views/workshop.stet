@@ -5,6 +5,7 @@ import ./answers { Answers }
 import ./bench { Bench }
 import ./inscription { Inscription }
 import ./score { Score }
+import ./translation { Translation }
 import ./word_list { WordList }
 
 pub view Workshop() {
@@ -17,7 +18,7 @@ pub view Workshop() {
       <Bench selection={edit @selection}/>
     </div>
     <aside class="notebook light" aria-label="Your notebook">
-      <WordList/>
+      if game.is_solved { <Translation/> } else { <WordList/> }
       <Answers on.choose={@selection = Selection.asked(value)}/>
       <Score/>
     </aside>

@@ -1,0 +1,36 @@
+import test_tabs { css, open_tab }
+import ../playing { ask, position, select, solve_doorstep, spacing }
+
+with test_tabs
+
+test "a stone that's been read regroups into verses, with each meaning under its word" {
+  tab = open_tab("/")
+  expect not tab.screen().contains("stranger")
+  solve_doorstep(tab)
+  expect spacing(tab) == "tor selami/kun selami/kun ami/ami tor"
+  expect tab.texts(css(".meaning")).join(" ") == "come stranger eat stranger eat friend friend come"
+  first_x = tab.attribute(css(".meaning:first-of-type"), "x")?.to_float() else panic("no x")
+  expect (first_x - position(tab, 1).0).abs() < 0.01
+  expect tab.texts(css("blockquote p")) == [
+    "Come in, stranger.",
+    "Eat with us, stranger.",
+    "Eat some more, friend.",
+    "Friend, come again.",
+  ]
+  expect tab.texts(css(".hiding")) == ["ami “friend” hides in selami “stranger”"]
+  select(tab, 0, 2)
+  expect tab.count(css(".selected")) == 0
+}
+
+test "starting over asks first, and then wipes the notebook" {
+  tab = open_tab("/")
+  ask(tab, 0, 2)
+  solve_doorstep(tab)
+  tab.click("Start this stone over")
+  tab.click("Keep my notes")
+  expect tab.is_visible("Come in, stranger.")
+  tab.click("Start this stone over")
+  tab.click("Start over")
+  expect spacing(tab) == "torselamik/unselamiku/namiamitor"
+  expect tab.texts(css("#cost")) == ["0 questions"]
+}
