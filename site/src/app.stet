@@ -1,11 +1,13 @@
 import widgets/dialog
 import widgets/tooltips
+import ./game
+import ./views/stone_links { StoneLinks }
 import ./views/workshop { Workshop }
 
 view Page() {
   <div class="page dark">
-    <header><h1>"Where the Spaces Go"</h1></header>
-    <Workshop/>
+    <header><h1>"Where the Spaces Go"</h1><StoneLinks/></header>
+    <Workshop key={game.number}/>
     <dialog.ConfirmDialog/>
     <tooltips.Tooltips/>
   </div>

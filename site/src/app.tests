@@ -1,5 +1,45 @@
 import test_tabs { css, open_tab }
+import ./playing { ask, select, solve_doorstep }
 
-test "the page opens on the doorstep's thirty letters" with test_tabs {
-  expect open_tab("/").count(css(".letter")) == 30
+with test_tabs
+
+const title = "hgroup h2"
+
+test "an address that names no stone opens the doorstep" {
+  tab = open_tab(
+    each("/", "/?stone=0", "/?stone=-3", "/?stone=granite", "/?stone=9223372036854775807")
+  )
+  expect tab.texts(css(title)) == ["The Doorstep"] and tab.count(css(".letter")) == 30
+}
+
+test "reading a stone marks its link, and leads on to the next" {
+  tab = open_tab("/")
+  solve_doorstep(tab)
+  tab.click("Next stone")
+  expect tab.texts(css(title)) == ["The Well"] and tab.count(css("#words li")) == 0
+  tab.click("The Doorstep, 3 of 3 laurels")
+  expect tab.is_visible("Come in, stranger.")
+}
+
+test "a selection and its answer stay behind with their stone" {
+  tab = open_tab("/?stone=7")
+  expect ask(tab, 0, 2) == "Yes."
+  select(tab, 80, 90)
+  tab.click("The Doorstep")
+  expect tab.count(css(".rubbing")) == 0 and tab.count(css(".answer")) == 0
+  tab.back()
+  expect tab.texts(css(".answer")) == ["mar yes"]
+}
+
+test "a later visit takes up the stone that was last worked on" {
+  tab = open_tab("/")
+  tab.click("The Quarry")
+  tab.click("Try another")
+  ask(tab, 0, 2)
+  tab.click("The Well")
+  ask(tab, 0, 1)
+  tab.visit("/")
+  expect tab.texts(css(title)) == ["The Well"]
+  tab.click("The Quarry")
+  expect tab.texts(css(title)) == ["Quarry Stone 9"]
 }

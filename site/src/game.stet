@@ -1,5 +1,6 @@
 // The stone that's being played, and the notebooks that the browser keeps.
 import json { Json }
+import router
 import storage
 import ./rules/laurels { Allowance }
 import ./rules/notebook { Notebook }
@@ -7,14 +8,30 @@ import ./rules/question { Question }
 import ./rules/reading { space_out }
 import ./rules/stone { Stone }
 import ./stones/gallery
+import ./stones/quarry
+
+// The gallery's stones are numbered from 1, and the quarry's go on from there. The limit keeps a
+// link to the next stone from overflowing.
+type StoneNumber = Int where 1 <= it < Int.max_value()
 
 // Notebooks are filed under their stones' letters, so none can be opened beside the wrong stone.
-data Shelf { notebooks: Map<Text, Notebook> = Map() }
+data Shelf {
+  notebooks: Map<Text, Notebook> = Map(),
+  last_played: StoneNumber = 1,
+  last_quarried: StoneNumber? = none,
+}
+
 Shelf is Json
 
 live shelf = storage.slot("shelf", Shelf {})
 
-pub live relic = gallery.relics[0]
+// This is read only once, so that play in another tab doesn't swap the stone in this one.
+var opening_number = @shelf.value.last_played
+
+pub live number = number_in_address() else @opening_number
+pub live is_in_quarry = @number > gallery.relics.size
+pub live quarry_number = @shelf.value.last_quarried else (gallery.relics.size + 1)
+pub live relic = if @is_in_quarry { quarry.dig_up(@number) } else { gallery.relics[@number - 1] }
 pub live letters = @relic.stone.letters
 pub live notes = notebook_for(@relic.stone)
 pub live pieces = space_out(@notes.pencil.words(), @letters)
@@ -24,15 +41,30 @@ pub live is_solved = @stage == :solved
 pub live allowance = Allowance(@relic.stone.vocabulary_size())
 pub live cost = @notes.cost(@relic.stone)
 
-pub fn notebook_for(stone: Stone) -> Notebook {
+fn number_in_address() -> StoneNumber? { StoneNumber.of(try router.query("stone")?.to_int()) }
+
+// It's 0 for a stone that hasn't been read.
+pub fn laurels_for(stone: Stone) -> Int {
+  kept = notebook_for(stone)
+  if kept.is_solved(stone) {
+    Allowance(stone.vocabulary_size()).laurels(kept.cost(stone))
+  } else {
+    0
+  }
+}
+
+fn notebook_for(stone: Stone) -> Notebook {
   @shelf.value.notebooks.get(stone.letters) else Notebook {}
 }
 
 fn change<R: Owned>(make_change: pure fn(edit Notebook, Stone) -> R) -> R {
   played = copy @relic.stone
-  @shelf.change(
-    it => make_change(edit it.notebooks.get_or_insert(played.letters, Notebook {}), played)
-  )
+  (played_number, is_quarried) = (@number, @is_in_quarry)
+  @shelf.change(it => {
+    it.last_played = played_number
+    if is_quarried { it.last_quarried = played_number }
+    make_change(edit it.notebooks.get_or_insert(played.letters, Notebook {}), played)
+  })
 }
 
 // What the stonecutter said about a question's letters, if he has been asked.

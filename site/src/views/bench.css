@@ -16,3 +16,4 @@
 
 .result { grid-area: tray; display: flex; align-items: center; gap: 0.8rem; min-height: 2.75rem; margin: 0; font-size: 1.7rem }
 .result small { font-size: 1.05rem }
+.next { grid-area: commands; justify-self: start }

@@ -1,4 +1,5 @@
 // The stonecutter's bench, and what he says from behind it.
+import icons { Icon }
 import ../drawing/stonecutter { Mood, Stonecutter }
 import ../game
 import ../rules/notebook { Stage }
@@ -52,4 +53,7 @@ view Result() {
     <Laurels count={game.allowance.laurels(game.cost)}/>
     <small>"Read in {game.cost.with_noun("question", "questions")}."</small>
   </p>
+  <a class="button primary next" href="?stone={game.number + 1}">
+    "Next stone"<Icon name={icons.arrow_right}/>
+  </a>
 }

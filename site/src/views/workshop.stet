@@ -13,7 +13,13 @@ pub view Workshop() {
 
   <main>
     <div class="floor">
-      <hgroup><h2>{game.relic.title}</h2><p>{game.relic.caption}</p></hgroup>
+      <hgroup>
+        <h2>{game.relic.title}</h2>
+        <p>
+          "{game.relic.caption} "
+          if game.is_in_quarry { <a href="?stone={game.number + 1}">"Try another"</a> }
+        </p>
+      </hgroup>
       <Inscription selection={edit @selection}/>
       <Bench selection={edit @selection}/>
     </div>
