@@ -1,4 +1,5 @@
 import widgets/dialog
+import widgets/toasts
 import widgets/tooltips
 import ./game
 import ./views/stone_links { StoneLinks }
@@ -9,6 +10,7 @@ view Page() {
     <header><h1>"Where the Spaces Go"</h1><StoneLinks/></header>
     <Workshop key={game.number}/>
     <dialog.ConfirmDialog/>
+    <toasts.ToastList/>
     <tooltips.Tooltips/>
   </div>
 }

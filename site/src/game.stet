@@ -85,3 +85,5 @@ pub fn show_reading() {
 }
 
 pub fn start_over() { change((notebook, _) => notebook = Notebook {}) }
+
+pub fn dig() -> Text? { change((notebook, stone) => notebook.dig(stone)) }

@@ -6,6 +6,7 @@ import ./reading { Piece }
 import ./stone { Stone }
 
 pub table Evidence | is_against: Bool | note: Str {
+  on_shard         | false            | "found on a shard"
   refused          | true             | "he said no"
   compound         | true             | "made of your other words"
   unused           | true             | "crowded out by other words"
@@ -19,6 +20,7 @@ pub fn uses_of(word: Str, pieces: [Piece]) -> Int {
 }
 
 pub fn evidence_on(word: Str, pieces: [Piece], notes: Notebook, stone: Stone) -> Evidence {
+  if notes.shards.any(shard => shard == word) { return :on_shard }
   answer = notes.recall(stone, word)
   if answer == false { return :refused }
 

@@ -6,10 +6,13 @@ import ./question { Question }
 import ./reading { space_out }
 import ./stone { Stone, right_list_divides }
 
+pub const shard_cost = 3
+
 pub data Notebook {
   pencil: Pencil = Pencil {},
   questions: List<Question> = [],
   readings_shown: List<List<Text>> = [],
+  shards: List<Text> = [],
 }
 
 pub Notebook is Json
@@ -45,6 +48,20 @@ pub fn Notebook.recall(self, stone: Stone, letters: Str) -> Bool? {
   @answers(stone).first_where(answer => answer.letters == letters).map(answer => answer.is_yes)
 }
 
+// A hint: finds a potsherd with a real word on it, and lists that. A word is only paid for once.
+pub fn Notebook.dig(edit self, stone: Stone) -> Text? {
+  claim if result is some(word) {
+    stone.knows(word) and @pencil.has(word)
+  } else {
+    identical(self, old self)
+  }
+
+  word = try stone.word_missing_from(@pencil.words())
+  if not @shards.has(word) { @shards.push(word) }
+  @pencil.write(word)
+  word
+}
+
 // Shows the stonecutter where the word list puts the spaces.
 pub fn Notebook.show_reading(edit self, stone: Stone) -> Verdict {
   // A player who has listed just the real words, in any order, is never turned away.
@@ -76,5 +93,7 @@ pub fn Notebook.stage(self, stone: Stone) -> Stage {
 
 // The number of questions spent. A reading that he refused counts as one.
 pub fn Notebook.cost(self, stone: Stone) -> Int {
-  @answers(stone).size + @readings_shown.count(words => not stone.reads_as(words))
+  @answers(stone).size
+    + @readings_shown.count(words => not stone.reads_as(words))
+    + shard_cost * @shards.size
 }

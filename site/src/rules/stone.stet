@@ -73,6 +73,16 @@ pub fn Stone.reads_as(self, words: [Text]) -> Bool {
 
 pub fn Stone.vocabulary_size(self) -> Int { @vocabulary.size }
 
+pub spec fn Stone.knows(self, word: Text) -> Bool { @vocabulary.has(word) }
+
+// The inscription's first word that isn't on the list.
+pub fn Stone.word_missing_from(self, list: [Text]) -> Text? {
+  claim if result is some(word) { @knows(word) and not list.has(word) }
+  claim (result is none) == every word in @vocabulary { list.has(word) }
+
+  @vocabulary.first_where(word => not list.has(word))
+}
+
 pub spec fn Stone.has_vocabulary(self, list: [Text]) -> Bool {
   (every word in list { @vocabulary.has(word) }) and every word in @vocabulary { list.has(word) }
 }

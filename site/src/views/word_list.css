@@ -14,3 +14,7 @@ li {
 em { flex: 1; line-height: 1.05; text-align: right }
 em.against { color: #a3260e }
 button { flex: none }
+
+.hint { display: flex; align-items: center; gap: 0.7rem; margin-top: 0.8rem }
+.hint button { background: #5b3d1b1c; box-shadow: none }
+.hint p.aside { margin: 0; font-size: 0.85rem; line-height: 1.1 }

@@ -1,8 +1,10 @@
 import icons { Icon }
+import widgets/toasts
+import ../drawing/pigments { pigment_color }
 import ../game
 import ../rules/evidence { evidence_on, uses_of }
+import ../rules/notebook { shard_cost }
 import ../rules/pencil { Entry }
-import ../drawing/pigments { pigment_color }
 
 pub view WordList() {
   live entries = game.notes.pencil.entries
@@ -27,7 +29,20 @@ pub view WordList() {
         "{count.with_noun("letter is", "letters are")} not yet in a word."
       </p>
     }
+    <div class="hint">
+      // A double click mustn't buy two hints.
+      <button class="small" on.click={if event.click_count < 2 { dig() }}>
+        <Icon name={icons.shovel}/>"Dig for a shard"
+      </button>
+      <p class="aside">"One real word, for {shard_cost} questions."</p>
+    </div>
   </section>
+}
+
+fn dig() {
+  if game.dig() is none {
+    toasts.show("You have every real word already. Erase any that don't belong.")
+  }
 }
 
 view WordRow(entry: Entry) {

@@ -52,3 +52,23 @@ test "a word can't be written twice, and nor can a splice" {
   select(tab, 3, 5)
   expect tab.is_disabled("Write it down")
 }
+
+test "a shard gives a real word that isn't listed, and is paid for once" {
+  tab = open_tab("/")
+  write(tab, 0, 2)
+  tab.double_click("Dig for a shard")
+  expect tab.texts(css("#words li")) == ["tor ×2 not asked", "selami ×2 found on a shard"]
+  tab.click("Erase selami")
+  tab.click("Dig for a shard")
+  expect tab.texts(css("#cost")) == ["3 questions"]
+}
+
+test "shards alone will read any stone, for one laurel, and digging in vain is free" {
+  (number, word_count) = each((1, 4), (2, 5), (3, 6), (4, 7), (5, 8), (6, 9), (7, 12), (9, 6))
+  tab = open_tab("/?stone={number}")
+  for _ in 0..=word_count { tab.click("Dig for a shard") }
+  expect tab.has_text(css(".toast"), "You have every real word already.")
+  tab.click("Show him your reading")
+  expect tab.texts(css(".result")) == ["Read in {3 * word_count} questions."]
+  expect tab.name_of(css(".result .laurels")) == "1 of 3 laurels"
+}
