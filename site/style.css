@@ -18,6 +18,8 @@
   --shoulder: cubic-bezier(0.5, -0.3, 0.25, 1.5);
 }
 
+body { min-height: 100dvh; background: radial-gradient(70rem 44rem at 36% 34%, #43352a, #1a1410 75%) }
+
 /* Letters of the invented language, wherever they aren't carved. */
 .ancient { font-weight: 700; letter-spacing: 0.1em; overflow-wrap: anywhere; text-transform: uppercase }
 

@@ -1,5 +1,3 @@
-.page { min-height: 100dvh; background: radial-gradient(70rem 44rem at 36% 34%, #43352a, #1a1410 75%) }
-
 header {
   display: flex;
   flex-wrap: wrap;

@@ -2,15 +2,15 @@ import widgets/dialog
 import widgets/toasts
 import widgets/tooltips
 import ./game
+import ./views/help { Help }
 import ./views/stone_links { StoneLinks }
 import ./views/workshop { Workshop }
 
+// Nothing wraps the workshop, so that it hears its shortcuts even when nothing has the focus.
 view Page() {
-  <div class="page dark">
-    <header><h1>"Where the Spaces Go"</h1><StoneLinks/></header>
-    <Workshop key={game.number}/>
-    <dialog.ConfirmDialog/>
-    <toasts.ToastList/>
-    <tooltips.Tooltips/>
-  </div>
+  <header><h1>"Where the Spaces Go"</h1><StoneLinks/><Help/></header>
+  <Workshop key={game.number}/>
+  <dialog.ConfirmDialog/>
+  <toasts.ToastList/>
+  <tooltips.Tooltips/>
 }

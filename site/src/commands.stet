@@ -1,14 +1,18 @@
 // What can be done with a selection.
+import widgets/shortcuts
 import ./game
 import ./rules/selection { Selection }
 
-pub table Command | label: Str {
-  ask             | "Ask him"
-  write           | "Write it down"
-  splice          | "Splice"
-  pencil          | "Pencil"
-  clear           | "Clear"
+pub table Command | label: Str      | shortcut: Str {
+  ask             | "Ask him"       | "a"
+  write           | "Write it down" | "w"
+  splice          | "Splice"        | "s"
+  pencil          | "Pencil"        | "p"
+  clear           | "Clear"         | "escape"
 }
+
+pub const keyed: List<shortcuts.Command<Command>> =
+  Command.all.map(id => shortcuts.Command { id, label: id.label, keys: id.shortcut })
 
 pub fn Command.applies_to(self, selection: Selection) -> Bool {
   match self {

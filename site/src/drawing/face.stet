@@ -114,3 +114,14 @@ pub fn gap_near(spots: [Spot], x: F64, y: F64) -> Size? {
   gap = if x < spots[letter].x { letter } else { letter + 1 }
   if 0 < gap < spots.size { gap } else { none }
 }
+
+// How many letters an arrow key moves by.
+pub fn Face.step_for(self, key: Str) -> Int? {
+  match key {
+    "ArrowLeft" => -1
+    "ArrowRight" => 1
+    "ArrowUp" => -@columns
+    "ArrowDown" => @columns
+    else => none
+  }
+}

@@ -46,6 +46,17 @@ pub fn Selection.tap(edit self, at: Size) {
   }
 }
 
+// Moves the end of the stretch that's at `cursor`. If neither is, a new stretch begins there.
+pub fn Selection.extend(edit self, cursor: Size, to: Size) {
+  anchor: Size = match @stretch {
+    some(stretch) if stretch.from == cursor => stretch.to - 1
+    some(stretch) if stretch.to == cursor + 1 => stretch.from
+    else => cursor
+  }
+
+  @sweep(anchor, to)
+}
+
 // Holds the stretch for splicing, or goes back to the one that was held.
 pub fn Selection.toggle_splice(edit self) {
   self = if @held is none { Selection { held: @stretch } } else { Selection { stretch: @held } }

@@ -10,6 +10,7 @@
   position: absolute;
   inset: 0;
   width: 100%;
+  outline: none;
   cursor: pointer;
   touch-action: pan-y pinch-zoom;
   user-select: none;
@@ -17,3 +18,6 @@
 }
 
 .solved #inscription { cursor: default }
+
+.cursor { visibility: hidden; stroke: #12306b; stroke-width: 5; stroke-linecap: round }
+#inscription:focus-visible .cursor { visibility: visible }

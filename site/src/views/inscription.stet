@@ -1,4 +1,4 @@
-// The stone, and the gestures that select its letters.
+// The stone, and the gestures and keys that select its letters.
 import ../drawing/face { Face, gap_near, letter_near, spaces_after }
 import ../drawing/poem { Poem }
 import ../drawing/slab { Slab }
@@ -11,6 +11,7 @@ data Press { pointer: Int, start: Size, before: Selection, is_drag: Bool = false
 
 pub view Inscription(edit selection: Selection) {
   var press: Press? = none
+  var cursor: Size = 0
   live face = Face(game.letters.size, false)
   live poem = Poem(game.relic.verses, @face)
   live spots = if game.is_solved { @poem.spots } else { @face.spots(spaces_after(game.pieces)) }
@@ -23,6 +24,7 @@ pub view Inscription(edit selection: Selection) {
   fn begin_press(event: PointerEvent) {
     if event.button != 0 or game.is_solved { return }
     start = letter_under(event)
+    @cursor = start
     @press = Press { pointer: event.id, start, before: @press?.before else @selection }
     if not @selection.is_penciling() { @selection.tap(start) }
   }
@@ -33,6 +35,7 @@ pub view Inscription(edit selection: Selection) {
     at = letter_under(event)
     if event.id != held.pointer or (at == held.start and not held.is_drag) { return }
     @press = Press { ..held, is_drag: true }
+    @cursor = at
     @selection.sweep(held.start, at)
   }
 
@@ -41,6 +44,23 @@ pub view Inscription(edit selection: Selection) {
     if @press.take() is none or not @selection.is_penciling() { return }
     scale = @face.width() / event.width
     if gap_near(@spots, event.x * scale, event.y * scale) is some(gap) { game.toggle_mark(gap) }
+  }
+
+  fn move_cursor(event: KeyEvent) {
+    if game.is_solved or event.alt or event.meta { return }
+    next = @cursor + (@face.step_for(event.key) else return)
+    event.prevent_default()
+    if not (0 <= next < game.letters.size) { return }
+    if event.shift { @selection.extend(@cursor, next) }
+    @cursor = next
+  }
+
+  fn tap_cursor() {
+    if not @selection.is_penciling() {
+      @selection.tap(@cursor)
+    } else if @cursor + 1 < game.letters.size {
+      game.toggle_mark(@cursor + 1)
+    }
   }
 
   <div
@@ -53,8 +73,11 @@ pub view Inscription(edit selection: Selection) {
     <svg
       id="inscription"
       viewBox="0 0 {@face.width()} {@face.height()}"
-      role="img"
-      aria-label={game.letters}
+      role="application"
+      tabindex="0"
+      aria-label="The inscription: {game.letters}"
+      on.keydown={move_cursor(event)}
+      on.keydown.space.prevent={tap_cursor()}
       on.pointerdown={begin_press(event)}
       on.pointermove={drag(event)}
       on.pointerup={end_press(event)}
@@ -67,7 +90,11 @@ pub view Inscription(edit selection: Selection) {
       } else {
         <Wedges spots={@spots}/>
         <PencilMarks spots={@spots}/>
+        <path class="cursor" d="M{@spots[@cursor].x - 14.0} {@spots[@cursor].y + 29.0}h28"/>
       }
     </svg>
+    <span id="cursor" class="sr-only" aria-live="polite">
+      "{Char(game.letters[@cursor])}, letter {@cursor + 1}"
+    </span>
   </div>
 }

@@ -52,3 +52,26 @@ test "pencil marks never affect his answers" {
   expect [ask(tab, 0, 2), ask(tab, 3, 5)] == ["Yes.", "No."]
   expect tab.count(css(".mark")) == 3
 }
+
+test "the keyboard can select, splice, ask, write and mark" {
+  tab = open_tab("/")
+  tab.focus(css("#inscription"))
+  for key in "left up shift+right shift+right shift+right shift+left a w".words() { tab.press(key) }
+  expect tab.texts(css("#words li")) == ["tor ×2 he said yes"]
+  for key in "down space right space s down space a".words() { tab.press(key) }
+  expect tab.texts(css(".answer")) == ["se+i no", "tor yes"]
+  expect tab.texts(css("#cursor")) == ["i, letter 24"]
+  for key in "escape p space".words() { tab.press(key) }
+  expect tab.count(css(".rubbing")) == 0 and tab.count(css(".mark")) == 1
+}
+
+test "a shortcut works when nothing has the focus, but not behind the rules" {
+  tab = open_tab("/")
+  tab.press("p")
+  expect tab.attribute("Pencil", "aria-pressed") == "true"
+  tab.click("How to play")
+  expect tab.is_visible("The whole inscription divides in just one way.")
+  tab.press("p")
+  tab.click("Back to the stone")
+  expect tab.attribute("Pencil", "aria-pressed") == "true"
+}

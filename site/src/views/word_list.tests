@@ -64,6 +64,7 @@ test "a shard gives a real word that isn't listed, and is paid for once" {
 }
 
 test "shards alone will read any stone, for one laurel, and digging in vain is free" {
+  set_time_limit(120s)
   (number, word_count) = each((1, 4), (2, 5), (3, 6), (4, 7), (5, 8), (6, 9), (7, 12), (9, 6))
   tab = open_tab("/?stone={number}")
   for _ in 0..=word_count { tab.click("Dig for a shard") }

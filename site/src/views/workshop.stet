@@ -1,4 +1,6 @@
 // Everything for one stone: the stone itself, the bench below it and the notebook beside it.
+import widgets/shortcuts
+import ../commands
 import ../game
 import ../rules/selection { Selection }
 import ./answers { Answers }
@@ -10,8 +12,15 @@ import ./word_list { WordList }
 
 pub view Workshop() {
   var selection = Selection()
+  var listener = shortcuts.Listener()
 
-  <main>
+  fn run_shortcut(event: KeyEvent) {
+    if game.is_solved { return }
+    command = @listener.press(event, commands.keyed) else return
+    @selection = command.run(@selection)
+  }
+
+  <main on.keydown={run_shortcut(event)}>
     <div class="floor">
       <hgroup>
         <h2>{game.relic.title}</h2>

@@ -1,0 +1,60 @@
+import icons { Icon }
+import widgets/dialog
+import widgets/shortcuts
+import ../commands
+
+pub view Help() {
+  var is_open = false
+
+  <button class="ghost opener" aria-label="How to play" on.click={@is_open = true}>
+    <Icon name={icons.book_open}/><span class="wide-only">"How to play"</span>
+  </button>
+  if @is_open {
+    <dialog.Dialog class="help" aria-label="The rules" on.close={@is_open = false}>
+      <h2 tabindex="-1" autofocus>"How to play"</h2>
+      <Rules/>
+      <Keys/>
+      <button class="primary" on.click={@is_open = false}>"Back to the stone"</button>
+    </dialog.Dialog>
+  }
+}
+
+view Rules() {
+  <p>
+    "Each stone is carved in a lost language, "
+    <span class="ancient">"withoutanyspaces"</span>
+    ". Find its words, and you'll learn what it says."
+  </p>
+  <ol>
+    <li><b>"Select a stretch."</b>" It may run on to the next line. Its repeats are outlined."</li>
+    <li>
+      <b>"Ask him."</b>
+      " He says yes if it can be divided wholly into words that he knows, whether that's one word or ten."
+    </li>
+    <li>
+      <b>"Write down"</b>
+      " the words that you believe in. When they cover the stone, show him your reading. A wrong one costs a question."
+    </li>
+  </ol>
+  <h3>"What you can count on"</h3>
+  <ul>
+    <li>"The whole inscription divides in just one way."</li>
+    <li>"Every word is on the stone at least twice, as a word of its own."</li>
+    <li>"Some short word also hides inside a longer one, as ANT does in PLANT."</li>
+    <li>"Nothing that you write or pencil ever changes his answers."</li>
+  </ul>
+  <h3>"Why splice?"</h3>
+  <p>
+    "A splice joins any two stretches, so it can try two guesses for the price of one. Or swap a stretch's halves: if he takes BEDROCK but not ROCK+BED, those aren't two words."
+  </p>
+}
+
+view Keys() {
+  <details class="wide-only">
+    <summary>"Playing by keyboard"</summary>
+    <p>
+      "Tab to the stone, and move with the arrow keys. Hold Shift to select, or press Space at each end. With the pencil, Space marks the gap after a letter."
+    </p>
+    <shortcuts.Sheet commands={commands.keyed}/>
+  </details>
+}
