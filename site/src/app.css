@@ -23,3 +23,8 @@ h1 {
 @keyframes open-spaces {
   from { word-spacing: -0.37em }
 }
+
+@media (width <= 860px) {
+  header { padding: 0.25rem 0.6rem 0.6rem }
+  header :global(nav) { order: 1; justify-content: center; width: 100% }
+}

@@ -1,5 +1,5 @@
-import test_tabs { css, open_tab }
-import ./playing { ask, select, solve_doorstep }
+import test_tabs { css, open_tab, wait }
+import ./playing { ask, position, select, solve_doorstep }
 
 with test_tabs
 
@@ -42,4 +42,19 @@ test "a later visit takes up the stone that was last worked on" {
   expect tab.texts(css(title)) == ["The Well"]
   tab.click("The Quarry")
   expect tab.texts(css(title)) == ["Quarry Stone 9"]
+}
+
+test "on a phone the largest stone fits, and the bench is in reach" {
+  tab = open_tab("/?stone=7")
+  tab.resize(360, 700)
+  wait(2s)
+  expect not tab.overflows_horizontally(css("html"))
+  expect tab.bounding_box("Ask him").y < 660.0
+  expect position(tab, 8).1 < position(tab, 9).1
+  expect ask(tab, 8, 10) == "Yes."
+}
+
+test "nothing that's done at random breaks the page" {
+  set_time_limit(180s)
+  open_tab("/?stone=3").run_random_steps(60)
 }

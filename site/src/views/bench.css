@@ -17,3 +17,18 @@
 .result { grid-area: tray; display: flex; align-items: center; gap: 0.8rem; min-height: 2.75rem; margin: 0; font-size: 1.7rem }
 .result small { font-size: 1.05rem }
 .next { grid-area: commands; justify-self: start }
+
+/* The bench stays in reach while a tall stone scrolls behind it. */
+@media (width <= 1000px) and (height > 480px) {
+  .bench { position: sticky; bottom: 0.4rem }
+}
+
+@media (width <= 760px) {
+  .bench {
+    grid-template: "portrait remark" "tray tray" "commands commands" / 3.5rem minmax(0, 1fr);
+    gap: 0.3rem 0.7rem;
+    padding: 0.6rem;
+  }
+
+  .remark { font-size: 1rem }
+}

@@ -24,3 +24,7 @@
   from { opacity: 0; translate: 0 -44px; scale: 2.4 4 }
   45% { opacity: 1; translate: 0 -8px; scale: 2.4 4 }
 }
+
+@media (width <= 600px) {
+  .meaning { font-size: 19px }
+}

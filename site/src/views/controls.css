@@ -16,3 +16,10 @@
 .rubbing:last-of-type { margin-right: 0.6rem }
 
 .commands { grid-area: commands; display: flex; flex-wrap: wrap; gap: 0.5rem }
+
+@media (width <= 760px) {
+  .commands { gap: 0.25rem }
+  .commands button { flex: auto; padding-inline: 0.3rem; font-size: 0.95rem }
+  .rubbing { font-size: 1.1rem }
+  .tray small { font-size: 0.85rem }
+}

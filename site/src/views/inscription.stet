@@ -9,10 +9,21 @@ import ./carving { Chalk, Letters, Meanings, PencilMarks, Wedges }
 // A pointer that's down on the stone. If the browser takes it away to scroll, `before` comes back.
 data Press { pointer: Int, start: Size, before: Selection, is_drag: Bool = false }
 
+const phone_width = 600
+
+var is_narrow = Window.size().0 <= phone_width
+
+task follow_window {
+  loop {
+    await Window.wait_for(["resize"])
+    @is_narrow = Window.size().0 <= phone_width
+  }
+}
+
 pub view Inscription(edit selection: Selection) {
   var press: Press? = none
   var cursor: Size = 0
-  live face = Face(game.letters.size, false)
+  live face = Face(game.letters.size, @is_narrow)
   live poem = Poem(game.relic.verses, @face)
   live spots = if game.is_solved { @poem.spots } else { @face.spots(spaces_after(game.pieces)) }
 

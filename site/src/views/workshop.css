@@ -39,3 +39,10 @@ hgroup p { margin: 0; font-style: italic }
 
 .notebook :global(h2) { margin: 0; font-size: 1.2rem }
 .notebook :global(.aside) { margin: 0.5rem 0 0; color: var(--faded-ink); font-size: 0.92rem; font-style: italic; line-height: 1.3 }
+
+@media (width <= 1000px) {
+  main { grid-template-columns: minmax(0, 1fr); gap: 1rem; min-height: 0; padding-inline: 0.6rem }
+  hgroup h2 { font-size: 1.3rem }
+  hgroup p { font-size: 0.95rem }
+  .notebook { contain: none }
+}
