@@ -23,7 +23,7 @@ pub fn Face.new(letter_count: Int, is_narrow: Bool) -> Face {
   rows = if is_narrow {
     letter_count.ceil_div(most_narrow_columns)
   } else {
-    (F64(letter_count) / 3.6).sqrt().round().to_int_clamped(1, letter_count)
+    (F64(letter_count) / 3.2).sqrt().round().to_int_clamped(1, letter_count)
   }
 
   columns = letter_count.ceil_div(rows)

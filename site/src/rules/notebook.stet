@@ -91,9 +91,11 @@ pub fn Notebook.stage(self, stone: Stone) -> Stage {
   if @readings_shown.has(pieces.map(piece => piece.text)) { :refused } else { :ready }
 }
 
+pub fn Notebook.wrong_readings(self, stone: Stone) -> Int {
+  @readings_shown.count(words => not stone.reads_as(words))
+}
+
 // The number of questions spent. A reading that he refused counts as one.
 pub fn Notebook.cost(self, stone: Stone) -> Int {
-  @answers(stone).size
-    + @readings_shown.count(words => not stone.reads_as(words))
-    + shard_cost * @shards.size
+  @answers(stone).size + @wrong_readings(stone) + shard_cost * @shards.size
 }

@@ -1,6 +1,6 @@
 // The questions that have been asked, newest first. Choosing one selects its letters again.
 import ../game
-import ../rules/notebook { Answer }
+import ../rules/notebook { Answer, shard_cost }
 import ../rules/question { Question }
 
 pub view Answers(on.choose: Question) {
@@ -8,7 +8,7 @@ pub view Answers(on.choose: Question) {
     <header>
       <h2>"His answers"</h2><span id="cost">{game.cost.with_noun("question", "questions")}</span>
     </header>
-    if game.answers.is_empty() {
+    if game.answers.is_empty() and not game.is_solved {
       <p class="aside">"Nothing asked yet. A yes may mean one word, or several in a row."</p>
     }
     <ol>
@@ -16,7 +16,25 @@ pub view Answers(on.choose: Question) {
         <li><AnswerButton answer={answer} on.choose={on.choose(answer.question)}/></li>
       }
     </ol>
+    <OtherCosts/>
   </section>
+}
+
+// These count as questions too, so the total wouldn't add up without them.
+view OtherCosts() {
+  live shards = game.notes.shards.size
+  live wrong = game.notes.wrong_readings(game.relic.stone)
+
+  if @shards > 0 {
+    <p class="aside spent">
+      "{@shards * shard_cost} went on {@shards.with_noun("shard", "shards")}."
+    </p>
+  }
+  if @wrong > 0 {
+    <p class="aside spent">
+      "{@wrong} went on {if @wrong == 1 { "a wrong reading" } else { "wrong readings" }}."
+    </p>
+  }
 }
 
 view AnswerButton(answer: Answer, on.choose) {

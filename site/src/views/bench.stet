@@ -7,15 +7,15 @@ import ../rules/selection { Selection }
 import ./controls { Controls }
 import ./score { Laurels }
 
-table Remark | mood: Mood | opening: Str | rest: Str {
-  greeting   | :waiting   | ""           | "Show me some letters, and I'll say whether they divide wholly into words."
-  pencil     | :waiting   | ""           | "Scribble all you like. I pay no heed to pencil."
-  listening  | :waiting   | ""           | "Those? Ask, if you want to know."
-  expectant  | :waiting   | ""           | "No letters left over? Then show me how you read it."
-  misread    | :refusing  | "No."        | "That isn't where the spaces go. Look again at your words."
-  praise     | :pleased   | "Well read." | "That is where the spaces go."
-  yes        | :nodding   | "Yes."       | "That divides wholly into words I know."
-  no         | :refusing  | "No."        | "However I cut that, something is left over."
+table Remark | mood: Mood | opening: Str      | rest: Str {
+  greeting   | :waiting   | "Find the words." | "I'll say only if a stretch divides wholly into words."
+  pencil     | :waiting   | ""                | "Scribble all you like. I pay no heed to pencil."
+  listening  | :waiting   | ""                | "Those? Ask, if you want to know."
+  expectant  | :waiting   | ""                | "No letters left over? Then show me how you read it."
+  misread    | :refusing  | "No."             | "That isn't where the spaces go. Look again at your words."
+  praise     | :pleased   | "Well read."      | "That is where the spaces go."
+  yes        | :nodding   | "Yes."            | "That divides wholly into words I know."
+  no         | :refusing  | "No."             | "However I cut that, something is left over."
 }
 
 table remark_at(stage: Stage) -> Remark {

@@ -54,6 +54,7 @@ test "a reading can be shown once no letter is loose, and a wrong one costs a qu
   expect not tab.is_visible("Show him your reading")
   write(tab, 21, 23)
   tab.click("Show him your reading")
+  expect tab.texts(css(".spent")) == ["1 went on a wrong reading."]
   expect tab.has_text(css(".remark"), "No. That isn't where the spaces go.")
   expect tab.texts(css("#cost")) == ["1 question"]
   expect not tab.is_visible("Show him your reading")

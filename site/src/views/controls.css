@@ -16,6 +16,7 @@
 .rubbing:last-of-type { margin-right: 0.6rem }
 
 .commands { grid-area: commands; display: flex; flex-wrap: wrap; gap: 0.5rem }
+.commands [aria-pressed="true"] { background: #b5dcf7; color: var(--ink) }
 
 @media (width <= 760px) {
   .commands { gap: 0.25rem }

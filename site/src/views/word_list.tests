@@ -61,6 +61,7 @@ test "a shard gives a real word that isn't listed, and is paid for once" {
   tab.click("Erase selami")
   tab.click("Dig for a shard")
   expect tab.texts(css("#cost")) == ["3 questions"]
+  expect tab.texts(css(".spent")) == ["3 went on 1 shard."]
 }
 
 test "shards alone will read any stone, for one laurel, and digging in vain is free" {
