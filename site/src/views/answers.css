@@ -8,6 +8,7 @@ li { margin: 0 }
   background: #9c2f1a18;
   color: #852a17;
   font-size: 0.9rem;
+  white-space: normal;
 }
 
 .answer.is-yes { background: #3f7a2626; color: #27561a }

@@ -14,6 +14,8 @@ li {
 em { flex: 1; line-height: 1.05; text-align: right }
 em.against { color: #a3260e }
 button { flex: none }
+.word { flex: initial; white-space: normal; text-align: left }
+.word:hover span { text-decoration: underline }
 
 .hint { display: flex; align-items: center; gap: 0.7rem; margin-top: 0.8rem }
 .hint button { background: #5b3d1b1c; box-shadow: none }

@@ -5,8 +5,10 @@ import ../game
 import ../rules/evidence { evidence_on, uses_of }
 import ../rules/notebook { shard_cost }
 import ../rules/pencil { Entry }
+import ../rules/question { Question, Stretch }
+import ../rules/reading { appearances }
 
-pub view WordList() {
+pub view WordList(on.choose: Question) {
   live entries = game.notes.pencil.entries
 
   <section id="words" tabindex="-1" aria-label="Your words">
@@ -22,7 +24,7 @@ pub view WordList() {
       </p>
     }
     <ul>
-      for entry in @entries { <WordRow entry={entry}/> }
+      for entry in @entries { <WordRow entry={entry} on.choose={on.choose(value)}/> }
     </ul>
     if not @entries.is_empty() and game.stage is :loose(count) {
       <p id="loose" class="aside">
@@ -45,11 +47,18 @@ fn dig() {
   }
 }
 
-view WordRow(entry: Entry) {
+view WordRow(entry: Entry, on.choose: Question) {
   live found = evidence_on(entry.word, game.pieces, game.notes, game.relic.stone)
 
+  fn choose() {
+    from = appearances(entry.word, game.letters).first() else return
+    on.choose(Question { first: Stretch { from, to: from + entry.word.size } })
+  }
+
   <li>
-    <span class="ancient" style.color={pigment_color(entry.pigment)}>{entry.word}</span>
+    <button class="plain word" aria-label="Select {entry.word}" on.click={choose()}>
+      <span class="ancient" style.color={pigment_color(entry.pigment)}>{entry.word}</span>
+    </button>
     <span class="uses">" ×{uses_of(entry.word, game.pieces)} "</span>
     <em class.against={@found.is_against}>{@found.note}</em>
     <button

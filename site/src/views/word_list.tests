@@ -74,3 +74,20 @@ test "shards alone will read any stone, for one laurel, and digging in vain is f
   expect tab.texts(css(".result")) == ["Read in {3 * word_count} questions."]
   expect tab.name_of(css(".result .laurels")) == "1 of 3 laurels"
 }
+
+test "choosing a listed word selects it, ready to ask about" {
+  tab = open_tab("/")
+  write(tab, 18, 20)
+  tab.click("Select kun")
+  tab.click("Ask him")
+  expect tab.texts(css("#words li")) == ["kun ×2 he said yes"]
+}
+
+test "the whole inscription is a yes, but it's no reading, and it doesn't burst the notebook" {
+  tab = open_tab("/")
+  expect ask(tab, 0, 29) == "Yes."
+  tab.click("Write it down")
+  tab.click("Show him your reading")
+  expect tab.texts(css(".remark strong")) == ["No."]
+  expect not tab.overflows_horizontally(css(".notebook"))
+}

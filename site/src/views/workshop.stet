@@ -33,7 +33,11 @@ pub view Workshop() {
       <Bench selection={edit @selection}/>
     </div>
     <aside class="notebook light" aria-label="Your notebook">
-      if game.is_solved { <Translation/> } else { <WordList/> }
+      if game.is_solved {
+        <Translation/>
+      } else {
+        <WordList on.choose={@selection = Selection.asked(value)}/>
+      }
       <Answers on.choose={@selection = Selection.asked(value)}/>
       <Score/>
     </aside>
