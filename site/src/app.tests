@@ -58,3 +58,27 @@ test "nothing that's done at random breaks the page" {
   set_time_limit(180s)
   open_tab("/?stone=3").run_random_steps(60)
 }
+
+test "going back while it asks about starting over wipes no other stone" {
+  tab = open_tab("/?stone=1")
+  tab.click("Dig for a shard")
+  tab.click("The Well")
+  tab.click("Start this stone over")
+  tab.back()
+  if tab.count(css("dialog.confirm")) > 0 { tab.click("Start over") }
+  expect tab.texts(css("#cost")) == ["3 questions"]
+}
+
+test "a damaged save leaves the page playable" {
+  tab = open_tab("/")
+  tab.store(
+    :local,
+    "shelf",
+    each(
+      `{"notebooks": 7`,
+      `{"notebooks": {"torselamikunselamikunamiamitor": {"pencil": {"marks": [0, 99], "entries": [{"word": "", "pigment": 50}]}, "questions": [{"first": {"from": 5, "to": 99}}]}}}`,
+    ),
+  )
+  tab.reload()
+  expect ask(tab, 0, 2) == "Yes." and tab.texts(css("#cost")) == ["1 question"]
+}

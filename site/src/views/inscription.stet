@@ -50,9 +50,13 @@ pub view Inscription(edit selection: Selection) {
     @selection.sweep(held.start, at)
   }
 
+  fn release(event: PointerEvent) -> Press? {
+    if @press?.pointer == event.id { @press.take() } else { none }
+  }
+
   // A mark waits for the release, since the press may turn out to be a scroll.
   fn end_press(event: PointerEvent) {
-    if @press.take() is none or not @selection.is_penciling() { return }
+    if release(event) is none or not @selection.is_penciling() { return }
     scale = @face.width() / event.width
     if gap_near(@spots, event.x * scale, event.y * scale) is some(gap) { game.toggle_mark(gap) }
   }
@@ -92,7 +96,7 @@ pub view Inscription(edit selection: Selection) {
       on.pointerdown={begin_press(event)}
       on.pointermove={drag(event)}
       on.pointerup={end_press(event)}
-      on.pointercancel={if @press.take() is some(canceled) { @selection = canceled.before }}
+      on.pointercancel={if release(event) is some(canceled) { @selection = canceled.before }}
     >
       if not game.is_solved { <Chalk spots={@spots} selection={@selection}/> }
       <Letters spots={@spots}/>

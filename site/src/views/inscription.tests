@@ -75,3 +75,13 @@ test "a shortcut works when nothing has the focus, but not behind the rules" {
   tab.click("Back to the stone")
   expect tab.attribute("Pencil", "aria-pressed") == "true"
 }
+
+test "lifting a stray finger doesn't end a drag" {
+  tab = open_tab("/")
+  tab.finger_down(css("#inscription"), 500.0, 280.0)
+  point_at(tab, 3)
+  tab.pointer_down()
+  tab.finger_up()
+  point_at(tab, 8)
+  expect covered(tab, "selected") == ["3-8"]
+}
