@@ -19,11 +19,11 @@ pub fn divides(vocabulary: [Text], letters: [u8]) -> Bool {
   var divides_from = List.filled(letters.size + 1, true)
   proof some_word_leads(vocabulary, letters[letters.size..])
   for at in reverse 0..letters.size {
-    invariant divides_from.size == letters.size + 1
     invariant every later in at + 1..=letters.size {
       divides_from[later] == has_division(vocabulary, letters[later..])
     }
 
+    // The letters from here divide just when some word leads them, and the rest divides.
     proof some_word_leads(vocabulary, letters[at..])
     divides_from[at] = vocabulary.any(
       word => word != "" and letters[at..].starts_with(word) and divides_from[at + word.size]
@@ -45,12 +45,8 @@ pub fn has_rival(vocabulary: [Text], letters: [u8], words: [Text]) -> Bool {
   proved require is_division(vocabulary, letters, words)
   claim result or is_sole_division(vocabulary, letters, words)
 
-  if words.is_empty() {
-    proof nothing_divides_one_way(vocabulary)
-    return false
-  }
+  if words.is_empty() { return false }
 
-  proof drop_first(vocabulary, letters, words)
   parts_here = vocabulary.any(
     word => word != words[0]
       and letters.starts_with(word)

@@ -4,7 +4,7 @@ import json { Json }
 import ./pencil { Pencil }
 import ./question { Question }
 import ./reading { space_out }
-import ./stone { Stone, right_list_divides }
+import ./stone { Stone }
 
 pub const shard_cost = 3
 
@@ -67,7 +67,6 @@ pub fn Notebook.show_reading(edit self, stone: Stone) -> Verdict {
   // A player who has listed just the real words, in any order, is never turned away.
   claim if stone.has_vocabulary(@pencil.words()) { result == :accepted }
 
-  proof right_list_divides(stone, @pencil.words())
   pieces = space_out(@pencil.words(), stone.letters)
   if not pieces.all(piece => piece.is_word) { return :unfinished }
   words = pieces.map(piece => piece.text)

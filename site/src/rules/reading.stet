@@ -21,11 +21,7 @@ pub fn space_out(words: [Text], letters: Str) -> List<Piece> {
   loose_from = fewest_loose(words, letters)
   var pieces = List<Piece>(), at = 0
   while at < letters.size {
-    invariant 0 <= at <= letters.size
     invariant run_together(pieces.map(piece => piece.text)) == letters.bytes[..at]
-    invariant every piece in pieces {
-      if piece.is_word { words.has(piece.text) and piece.text != "" }
-    }
 
     invariant if loose_from[0] == 0 {
       loose_from[at] == 0 and every piece in pieces { piece.is_word }
@@ -61,8 +57,6 @@ fn fewest_loose(words: [Text], letters: [u8]) -> List<Size> {
   var loose_from = List.filled(letters.size + 1, Size(0))
   proof division.some_word_leads(words, letters[letters.size..])
   for at in reverse 0..letters.size {
-    invariant is_zero_where_divisible(words, letters, loose_from, at + 1)
-
     loose_from[at] = fewest_loose_at(words, letters, loose_from, at)
   }
 

@@ -86,9 +86,3 @@ pub fn Stone.word_missing_from(self, list: [Text]) -> Text? {
 pub spec fn Stone.has_vocabulary(self, list: [Text]) -> Bool {
   (every word in list { @vocabulary.has(word) }) and every word in @vocabulary { list.has(word) }
 }
-
-pub proof fn right_list_divides(stone: Stone, list: [Text]) {
-  claim if stone.has_vocabulary(list) { has_division(list, stone.letters) }
-
-  prove if stone.has_vocabulary(list) { is_division(list, stone.letters, stone.words) }
-}

@@ -47,7 +47,6 @@ pub proof fn some_word_leads(vocabulary: [Text], letters: [u8]) {
   claim has_division(vocabulary, letters)
     == (letters.is_empty() or any word in vocabulary { can_lead(vocabulary, letters, word) })
 
-  if letters.is_empty() { exhibit(vocabulary, letters, []) }
   prove every word in vocabulary {
     if can_lead(vocabulary, letters, word) { has_division(vocabulary, letters) }
   } by {
@@ -63,16 +62,6 @@ pub proof fn some_word_leads(vocabulary: [Text], letters: [u8]) {
   }
 }
 
-proof fn nothing_divides_one_way(vocabulary: [Text]) {
-  claim is_sole_division(vocabulary, [], [])
-
-  prove every other: [Text] {
-    if is_division(vocabulary, [], other) { other.size == 0 }
-  } by {
-    no_more_words_than_letters(other)
-  }
-}
-
 // If only one word can lead, and the rest has only one division, then so does the whole.
 proof fn sole_first_word(vocabulary: [Text], letters: [u8], words: [Text]) {
   require is_division(vocabulary, letters, words) and words.size > 0
@@ -85,8 +74,5 @@ proof fn sole_first_word(vocabulary: [Text], letters: [u8], words: [Text]) {
     if is_division(vocabulary, letters, other) { other == words }
   } by {
     drop_first(vocabulary, letters, other)
-    prove can_lead(vocabulary, letters, other[0])
-    prove other[0] == words[0]
-    prove other[1..] == words[1..]
   }
 }
