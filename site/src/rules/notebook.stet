@@ -67,6 +67,11 @@ pub fn Notebook.show_reading(edit self, stone: Stone) -> Verdict {
   // A player who has listed just the real words, in any order, is never turned away.
   claim if stone.has_vocabulary(@pencil.words()) { result == :accepted }
 
+  // Nobody wins without every real word, and a win is recorded.
+  claim if result == :accepted {
+    stone.word_missing_from(@pencil.words()) is none and @is_solved(stone)
+  }
+
   pieces = space_out(@pencil.words(), stone.letters)
   if not pieces.all(piece => piece.is_word) { return :unfinished }
   words = pieces.map(piece => piece.text)
