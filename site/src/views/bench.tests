@@ -77,4 +77,5 @@ test "one question over the allowance loses a laurel" {
   tab.reload()
   expect tab.texts(css(".remark strong")) == ["Well read."]
   expect tab.name_of(css(".result .laurels")) == "2 of 3 laurels"
+  expect tab.count(css(".result .earned")) == 2 and tab.texts(css("nav .read")) == ["••"]
 }

@@ -1,4 +1,4 @@
-import test_tabs { css, open_tab }
+import test_tabs { css, open_tab, wait }
 import ../playing { ask, select, spacing, write }
 
 with test_tabs
@@ -8,7 +8,14 @@ test "spaces open around a written word, and close when it's erased" {
   expect spacing(tab) == "torselamik/unselamiku/namiamitor"
   write(tab, 6, 8)
   expect spacing(tab) == "torsel ami k/unsel ami ku/n ami ami tor"
-  expect tab.count(css(".wedge")) == 7
+  wait(2s)
+  letters = tab.bounding_boxes(css(".letter"))
+  wedges = tab.bounding_boxes(css(".wedge"))
+  expect wedges.size == 7
+  for index, next in [6, 9, 15, 18, 21, 24, 27] {
+    expect letters[next - 1].x < wedges[index].x < letters[next].x
+  }
+
   write(tab, 3, 8)
   expect spacing(tab) == "tor selami k/un selami ku/n ami ami tor"
   expect tab.texts(css("#word-count")) == ["2 listed · he knows 4"]
@@ -73,6 +80,7 @@ test "shards alone will read any stone, for one laurel, and digging in vain is f
   tab.click("Show him your reading")
   expect tab.texts(css(".result")) == ["Read in {3 * word_count} questions."]
   expect tab.name_of(css(".result .laurels")) == "1 of 3 laurels"
+  expect tab.name_of(css(".notebook .laurels")) == "1 of 3 laurels"
 }
 
 test "choosing a listed word selects it, ready to ask about" {
