@@ -8,7 +8,7 @@ pub view Answers(on.choose: Question) {
     <header>
       <h2>"His answers"</h2><span id="cost">{game.cost.with_noun("question", "questions")}</span>
     </header>
-    if game.answers.is_empty() and not game.is_solved {
+    if game.cost == 0 and not game.is_solved {
       <p class="aside">"Nothing asked yet. A yes may mean one word, or several in a row."</p>
     }
     <ol>
