@@ -32,6 +32,7 @@ These are **proved**, of the code in site/src/rules, for calls that return:
 
 - He says yes exactly when the stretch or splice has at least one complete division into his words.
   That holds whatever is in the notebook, so pencil marks and listed words never affect an answer.
+  It holds of the answers that the notebook recalls, too.
 - Every stone's inscription has exactly one division. Every word of its vocabulary appears in that
   division at least twice, and some word hides inside a longer one. Each stone is checked as it's
   made, and what's proved is that no stone that breaks these rules can pass.
@@ -47,7 +48,7 @@ These are **only tested**:
   number (the first 500, and random ones). It gives up after 1,000 tries.
 - That a list that can't cover the stone leaves as few letters loose as it can (against a slow model).
 - That questions alone can settle every gap in the seven stones.
-- Recalling earlier answers, the question count, the laurels, and the notes beside listed words.
+- That a question is remembered, the question count, the laurels, and the notes beside listed words.
 - All that the page draws and does: selecting by mouse, touch and keys, the layout, saving, and links.
 
 The words are hidden from the player, but not from someone who reads the page's code.

@@ -37,6 +37,8 @@ fn answer_to(question: Question, stone: Stone) -> Answer {
 }
 
 pub fn Notebook.answers(self, stone: Stone) -> List<Answer> {
+  claim every answer in result { answer.is_yes == stone.can_divide(answer.letters) }
+
   // A saved notebook may have been damaged, and hold a question that runs off the stone.
   @questions
     .filter(question => question.fits(stone.letters))
@@ -45,6 +47,8 @@ pub fn Notebook.answers(self, stone: Stone) -> List<Answer> {
 
 // What he said about these letters, if he has been asked.
 pub fn Notebook.recall(self, stone: Stone, letters: Str) -> Bool? {
+  claim if result is some(is_yes) { is_yes == stone.can_divide(letters) }
+
   @answers(stone).first_where(answer => answer.letters == letters).map(answer => answer.is_yes)
 }
 
