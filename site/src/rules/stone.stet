@@ -2,7 +2,7 @@
 import ./division { divides, has_division, has_rival, is_division, is_sole_division, run_together }
 
 // Why a row of words can't be a puzzle.
-pub type Flaw = empty_word | used_once(Text) | nothing_hidden | two_divisions
+pub type Flaw = empty_word | not_a_letter | used_once(Text) | nothing_hidden | two_divisions
 
 pub type Stone { pub readonly letters: Text, words: List<Text>, vocabulary: List<Text> }
   // The inscription has one division under the vocabulary, and no other.
@@ -13,6 +13,10 @@ pub type Stone { pub readonly letters: Text, words: List<Text>, vocabulary: List
   claim any short in @vocabulary {
     any long in @vocabulary { short != long and long.contains(short) }
   }
+  // No word is in the vocabulary twice, so its size is the number of words to find.
+  claim @vocabulary.all_distinct(word => word)
+  // A letter is one byte, so the inscription can be cut anywhere.
+  claim every letter in @letters.bytes { letter is 'a'..='z' }
 
 // Carves the words with no spaces between them, or fails with a Flaw.
 pub fn Stone.new(words: [Text]) -> Stone {
@@ -20,6 +24,7 @@ pub fn Stone.new(words: [Text]) -> Stone {
 
   if words.any(word => word == "") { fail Flaw.empty_word }
   letters = without_spaces(words)
+  if not letters.bytes.all(letter => letter is 'a'..='z') { fail Flaw.not_a_letter }
   vocabulary = distinct(words)
   for word in vocabulary {
     if words.count(other => other == word) < 2 { fail Flaw.used_once(word) }
@@ -45,6 +50,7 @@ fn without_spaces(words: [Text]) -> Text {
 
 fn distinct(words: [Text]) -> List<Text> {
   claim every word in words { result.has(word) }
+  claim result.all_distinct(word => word)
 
   var seen = List<Text>()
   for word in words {
@@ -71,7 +77,17 @@ pub fn Stone.reads_as(self, words: [Text]) -> Bool {
   words == @words
 }
 
-pub fn Stone.vocabulary_size(self) -> Int { @vocabulary.size }
+pub fn Stone.vocabulary_size(self) -> Int {
+  // A list of just the real words, each of them once, is this long.
+  claim every list: [Text] {
+    if @has_vocabulary(list) and list.all_distinct(word => word) { result == list.size }
+  } by {
+    pigeonhole(list, word => word, @vocabulary)
+    pigeonhole(@vocabulary, word => word, list)
+  }
+
+  @vocabulary.size
+}
 
 pub spec fn Stone.knows(self, word: Text) -> Bool { @vocabulary.has(word) }
 

@@ -28,6 +28,8 @@ test "a stone that breaks a rule is refused" {
   expect carved("ka tor tor ka") fails Flaw.nothing_hidden
   expect carved("") fails Flaw.nothing_hidden
   expect Stone(["", "", "a", "a"]) fails Flaw.empty_word
+  expect carved("ké kélu kélu ké") fails Flaw.not_a_letter
+  expect Stone(["ka", "ka lu", "ka lu", "ka"]) fails Flaw.not_a_letter
 }
 
 // These overlap so much that many rows of them have a second division.
