@@ -20,11 +20,34 @@ pub Notebook is Json
 pub data Answer { question: Question, letters: Text, is_yes: Bool }
 pub type Verdict = unfinished | refused | accepted
 
+// Whether this is the truth about its own question's letters.
+pub spec fn Answer.is_true_of(self, stone: Stone) -> Bool {
+  @question.fits(stone.letters)
+    and @question.spells(stone.letters, @letters)
+    and @is_yes == stone.can_divide(@letters)
+}
+
+pub spec fn Notebook.has_asked(self, stone: Stone, letters: Str) -> Bool {
+  any question in @questions {
+    question.fits(stone.letters) and question.spells(stone.letters, letters)
+  }
+}
+
 // Asking about the same letters again is free, wherever on the stone they were taken from.
 pub fn Notebook.ask(edit self, stone: Stone, question: Question) -> Answer {
   // He says yes exactly when a division exists. So nothing in the notebook affects his answer.
-  claim result.is_yes == stone.can_divide(question.on(stone.letters))
-  claim identical(@pencil, old @pencil)
+  claim result.question == question and result.is_true_of(stone)
+
+  // The page shows what's recalled, so that has to be the answer that he gave.
+  claim if @recall(stone, result.letters) returns recalled { recalled == result.is_yes }
+
+  // New letters add one answer after the earlier ones, and nothing else changes.
+  claim if (old self).has_asked(stone, result.letters) {
+    identical(self, old self)
+  } else {
+    identical(self, Notebook { ..old self, questions: @questions })
+      and @answers(stone) == (old self).answers(stone) + [result]
+  }
 
   answer = answer_to(question, stone)
   if @recall(stone, answer.letters) is none { @questions.push(question) }
@@ -32,12 +55,17 @@ pub fn Notebook.ask(edit self, stone: Stone, question: Question) -> Answer {
 }
 
 fn answer_to(question: Question, stone: Stone) -> Answer {
+  claim result.question == question and result.is_true_of(stone)
+
   letters = question.on(stone.letters)
   Answer { question, is_yes: stone.says_yes(letters), letters }
 }
 
 pub fn Notebook.answers(self, stone: Stone) -> List<Answer> {
-  claim every answer in result { answer.is_yes == stone.can_divide(answer.letters) }
+  // Each question has its own answer, in the order that they were asked.
+  claim result.map(answer => answer.question)
+    == @questions.filter(question => question.fits(stone.letters))
+  claim every answer in result { answer.is_true_of(stone) }
 
   // A saved notebook may have been damaged, and hold a question that runs off the stone.
   @questions
@@ -47,6 +75,8 @@ pub fn Notebook.answers(self, stone: Stone) -> List<Answer> {
 
 // What he said about these letters, if he has been asked.
 pub fn Notebook.recall(self, stone: Stone, letters: Str) -> Bool? {
+  // No answer is forgotten, and none is given unasked.
+  claim (result is not none) == @has_asked(stone, letters)
   claim if result is some(is_yes) { is_yes == stone.can_divide(letters) }
 
   @answers(stone).first_where(answer => answer.letters == letters).map(answer => answer.is_yes)

@@ -22,15 +22,22 @@ pub fn Question.stretches(self) -> List<Stretch> {
 }
 
 pub fn Question.fits(self, letters: Str) -> Bool {
+  claim result == (@first.to <= letters.size and (@second?.to else 0) <= letters.size)
+
   @stretches().all(stretch => stretch.to <= letters.size)
 }
 
-// A splice leaves no seam, so a word may run across it.
-pub fn Question.on(self, letters: Str) -> Text {
-  claim if @second is none { result == letters[@first.from..@first.to] }
-  claim if @second is some(second) {
-    result == letters[@first.from..@first.to] + letters[second.from..second.to]
+// Whether `asked` is just the letters that this picks out of the inscription. A splice leaves no
+// seam, so a word may run across it.
+pub spec fn Question.spells(self, letters: [u8], asked: [u8]) -> Bool {
+  match @second {
+    some(second) => asked == letters[@first.from..@first.to] + letters[second.from..second.to]
+    none => asked == letters[@first.from..@first.to]
   }
+}
+
+pub fn Question.on(self, letters: Str) -> Text {
+  claim @fits(letters) and @spells(letters, result)
 
   if @second is some(second) { @first.on(letters) + second.on(letters) } else { @first.on(letters) }
 }
