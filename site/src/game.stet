@@ -5,7 +5,6 @@ import storage
 import ./rules/laurels { Allowance }
 import ./rules/notebook { Notebook }
 import ./rules/question { Question }
-import ./rules/reading { space_out }
 import ./rules/stone { Stone }
 import ./stones/gallery
 import ./stones/quarry
@@ -34,7 +33,7 @@ pub live quarry_number = @shelf.value.last_quarried else (gallery.relics.size + 
 pub live relic = if @is_in_quarry { quarry.dig_up(@number) } else { gallery.relics[@number - 1] }
 pub live letters = @relic.stone.letters
 pub live notes = notebook_for(@relic.stone)
-pub live pieces = space_out(@notes.pencil.words(), @letters)
+pub live pieces = @notes.pieces(@relic.stone)
 pub live answers = @notes.answers(@relic.stone)
 pub live stage = @notes.stage(@relic.stone)
 pub live is_solved = @stage == :solved

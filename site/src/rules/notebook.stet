@@ -1,9 +1,10 @@
 // All that a player has done with one stone. It holds no answers and no score. Those are worked out
 // from the stone each time, so that they can't go stale.
 import json { Json }
+import ./division { has_division }
 import ./pencil { Pencil }
 import ./question { Question }
-import ./reading { space_out }
+import ./reading { Piece, space_out }
 import ./stone { Stone }
 
 pub const shard_cost = 3
@@ -96,6 +97,11 @@ pub fn Notebook.dig(edit self, stone: Stone) -> Text? {
   word
 }
 
+// The inscription as the word list spaces it out.
+pub fn Notebook.pieces(self, stone: Stone) -> List<Piece> {
+  space_out(@pencil.words(), stone.letters)
+}
+
 // Shows the stonecutter where the word list puts the spaces.
 pub fn Notebook.show_reading(edit self, stone: Stone) -> Verdict {
   // A player who has listed just the real words, in any order, is never turned away.
@@ -106,7 +112,22 @@ pub fn Notebook.show_reading(edit self, stone: Stone) -> Verdict {
     stone.word_missing_from(@pencil.words()) is none and @is_solved(stone)
   }
 
-  pieces = space_out(@pencil.words(), stone.letters)
+  // He judges the spacing that's on the stone, once the list can cover it.
+  claim (result == :unfinished) == not has_division(@pencil.words(), stone.letters)
+  claim if result != :unfinished {
+    (result == :accepted) == stone.divides_into(@pieces(stone).map(piece => piece.text))
+  }
+
+  // The page shows the stage, so that has to follow his verdict.
+  claim @is_solved(stone) == (result == :accepted or (old self).is_solved(stone))
+  claim if result == :refused and not @is_solved(stone) {
+    if @stage(stone) returns stage { stage == :refused }
+  }
+
+  claim identical(self, Notebook { ..old self, readings_shown: @readings_shown })
+  claim if result == :unfinished { identical(self, old self) }
+
+  pieces = @pieces(stone)
   if not pieces.all(piece => piece.is_word) { return :unfinished }
   words = pieces.map(piece => piece.text)
   if not @readings_shown.has(words) { @readings_shown.push(words) }
@@ -114,6 +135,8 @@ pub fn Notebook.show_reading(edit self, stone: Stone) -> Verdict {
 }
 
 pub fn Notebook.is_solved(self, stone: Stone) -> Bool {
+  claim result == any words in @readings_shown { stone.divides_into(words) }
+
   @readings_shown.any(words => stone.reads_as(words))
 }
 
@@ -122,8 +145,16 @@ pub fn Notebook.is_solved(self, stone: Stone) -> Bool {
 pub type Stage = loose(letters: Int) | ready | refused | solved
 
 pub fn Notebook.stage(self, stone: Stone) -> Stage {
+  claim (result == :solved) == @is_solved(stone)
+  claim if result != :solved {
+    (result is :loose(_)) == not has_division(@pencil.words(), stone.letters)
+  }
+
+  // The page offers to show only a reading that's ready, so the right list has to get there.
+  claim if stone.has_vocabulary(@pencil.words()) { result is :ready | :solved }
+
   if @is_solved(stone) { return :solved }
-  pieces = space_out(@pencil.words(), stone.letters)
+  pieces = @pieces(stone)
   loose = pieces.count(piece => not piece.is_word)
   if loose > 0 { return :loose(loose) }
   if @readings_shown.has(pieces.map(piece => piece.text)) { :refused } else { :ready }

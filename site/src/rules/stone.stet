@@ -69,10 +69,14 @@ pub fn Stone.says_yes(self, letters: [u8]) -> Bool {
   divides(@vocabulary, letters)
 }
 
+pub spec fn Stone.divides_into(self, words: [Text]) -> Bool {
+  is_division(@vocabulary, @letters, words)
+}
+
 // Whether these are the inscription's words, in order.
 pub fn Stone.reads_as(self, words: [Text]) -> Bool {
   // No true division is ever turned down, and no false one is accepted.
-  claim result == is_division(@vocabulary, @letters, words)
+  claim result == @divides_into(words)
 
   words == @words
 }
