@@ -7,7 +7,15 @@ pub fn Allowance.new(vocabulary_size: Int) -> Allowance {
 }
 
 pub fn Allowance.laurels(self, questions: Int) -> Int {
+  claim 1 <= result <= 3
+
   if questions <= @for_three { 3 } else if questions <= @for_two { 2 } else { 1 }
 }
 
+pub proof fn asking_less_never_earns_less(allowance: Allowance, fewer: Int, more: Int) {
+  require fewer <= more
+  claim allowance.laurels(fewer) >= allowance.laurels(more)
+}
+
 expect [0, 5, 6, 10, 11].map(questions => Allowance(4).laurels(questions)) == [3, 3, 2, 2, 1]
+expect [8, 9, 17, 18].map(questions => Allowance(7).laurels(questions)) == [3, 2, 2, 1]

@@ -50,6 +50,9 @@ pub fn Notebook.ask(edit self, stone: Stone, question: Question) -> Answer {
       and @answers(stone) == (old self).answers(stone) + [result]
   }
 
+  claim @spent(stone)
+    == (old self).spent(stone) + if (old self).has_asked(stone, result.letters) { 0 } else { 1 }
+
   answer = answer_to(question, stone)
   if @recall(stone, answer.letters) is none { @questions.push(question) }
   answer
@@ -91,6 +94,16 @@ pub fn Notebook.dig(edit self, stone: Stone) -> Text? {
     identical(self, old self)
   }
 
+  // It finds a new word for as long as one is missing, and disturbs nothing else.
+  claim (result is none) == (stone.word_missing_from((old @pencil).words()) is none)
+  claim identical(@questions, old @questions) and identical(@readings_shown, old @readings_shown)
+  claim if result is some(word) {
+    not (old @pencil).has(word)
+      and @pencil.words() == (old @pencil).words() + [word]
+      and @shards.has(word)
+      and @spent(stone) == (old self).spent(stone) + if (old @shards).has(word) { 0 } else { 3 }
+  }
+
   word = try stone.word_missing_from(@pencil.words())
   if not @shards.has(word) { @shards.push(word) }
   @pencil.write(word)
@@ -126,6 +139,10 @@ pub fn Notebook.show_reading(edit self, stone: Stone) -> Verdict {
 
   claim identical(self, Notebook { ..old self, readings_shown: @readings_shown })
   claim if result == :unfinished { identical(self, old self) }
+
+  // Only a wrong reading costs a question, and only the first time that it's shown.
+  spec is_new = old (not @readings_shown.has(@pieces(stone).map(piece => piece.text)))
+  claim @spent(stone) == (old self).spent(stone) + if result == :refused and is_new { 1 } else { 0 }
 
   pieces = @pieces(stone)
   if not pieces.all(piece => piece.is_word) { return :unfinished }
@@ -166,5 +183,13 @@ pub fn Notebook.wrong_readings(self, stone: Stone) -> Int {
 
 // The number of questions spent. A reading that he refused counts as one.
 pub fn Notebook.cost(self, stone: Stone) -> Int {
+  claim result == @spent(stone)
+
   @answers(stone).size + @wrong_readings(stone) + shard_cost * @shards.size
+}
+
+pub spec fn Notebook.spent(self, stone: Stone) -> Int {
+  @questions.count(question => question.fits(stone.letters))
+    + @readings_shown.count(words => not stone.divides_into(words))
+    + 3 * @shards.size
 }

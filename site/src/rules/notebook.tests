@@ -53,3 +53,87 @@ test "a saved question that runs off the stone is left out" {
   notebook = Notebook { questions: [about(16, 19), about(16, 18)] }
   expect notebook.answers(sample).map(answer => answer.letters) == ["ka"]
 }
+
+// These are few, so that steps often repeat one another, and lists often cover the stone.
+table Fragment | from: Size | to: Size {
+  ka           | 0          | 2
+  tor          | 2          | 5
+  kalu         | 5          | 9
+  lu           | 7          | 9
+  torkalu      | 2          | 9
+}
+
+type Step = ask(Fragment, Fragment?) | write(Fragment) | erase(Fragment) | mark(u8) | dig | show
+
+// A slow model of the stonecutter, which tries every word at every step.
+fn is_made_of(words: [Text], letters: Str) -> Bool {
+  letters.is_empty()
+    or words.any(word => letters.strip_prefix(word) is some(rest) and is_made_of(words, rest))
+}
+
+// A plain model of a game on the sample, which keeps its answers and its bills as it goes.
+data Game {
+  listed: List<Text> = [],
+  heard: List<(Text, Bool)> = [],
+  bills: Map<Text, Int> = Map(),
+  has_won: Bool = false,
+}
+
+fn Game.follow(edit self, step: Step) {
+  real_words: List<Text> = ["ka", "tor", "kalu"]
+  match step {
+    :ask(first, second) => {
+      letters = "{first.name}{second?.name else ""}"
+      answer = (letters, is_made_of(real_words, letters))
+      if not @heard.has(answer) { @heard.push(answer) }
+      @bills["question {letters}"] = 1
+    }
+    :write(word) => if not @listed.has(word.name) { @listed.push(word.name) }
+    :erase(word) => @listed.retain(other => other != word.name)
+    :mark(_) => {}
+    :dig => if real_words.first_where(word => not @listed.has(word)) is some(word) {
+      @listed.push(word)
+      @bills["shard {word}"] = 3
+    }
+    :show => if is_made_of(@listed, sample.letters) {
+      // The longest word is laid first, so these two decide how the middle is read.
+      if @listed.has("torkalu") {
+        @bills["ka torkalu"] = 1
+      } else if @listed.has("kalu") {
+        @has_won = true
+      } else {
+        @bills["ka tor ka lu"] = 1
+      }
+    }
+  }
+}
+
+fn Fragment.question(self) -> Question { about(@from, @to) }
+
+fn Notebook.follow(edit self, step: Step) {
+  match step {
+    :ask(first, none) => _ = @ask(sample, first.question())
+    :ask(first, some(second)) => _ = @ask(sample, spliced(first.question(), second.question()))
+    :write(word) => @pencil.write(word.name)
+    :erase(word) => @pencil.erase(word.name)
+    :mark(at) => @pencil.toggle_mark(at)
+    :dig => _ = @dig(sample)
+    :show => _ = @show_reading(sample)
+  }
+}
+
+test "a notebook agrees with a plain model after every step, and after it's saved" (
+  steps: List<Step>,
+) {
+  var notebook = Notebook {}, model = Game {}
+  for step in steps {
+    notebook.follow(step)
+    model.follow(step)
+    expect notebook.answers(sample).map(answer => (answer.letters, answer.is_yes)) == model.heard
+    expect notebook.pencil.words() == model.listed
+    expect notebook.cost(sample) == model.bills.values().sum()
+    expect notebook.is_solved(sample) == model.has_won
+  }
+
+  expect json.decode<Notebook>(json.encode(notebook)) == notebook
+}

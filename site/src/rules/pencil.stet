@@ -18,14 +18,26 @@ pub fn Pencil.pigment_of(self, word: Str) -> Size? {
 }
 
 pub fn Pencil.write(edit self, word: Str) {
+  claim @words()
+    == if (old self).has(word) { (old self).words() } else { (old self).words() + [word] }
+  claim identical(@marks, old @marks)
+
   if @has(word) { return }
   var pigment: Size = 0
   while @entries.any(entry => entry.pigment == pigment) { pigment += 1 }
   @entries.push(Entry { word, pigment })
 }
 
-pub fn Pencil.erase(edit self, word: Str) { @entries.retain(entry => entry.word != word) }
+pub fn Pencil.erase(edit self, word: Str) {
+  claim @words() == (old self).words().filter(other => other != word)
+  claim identical(@marks, old @marks)
+
+  @entries.retain(entry => entry.word != word)
+}
 
 pub fn Pencil.toggle_mark(edit self, at: Size) {
+  claim every gap: Size { @marks.has(gap) == ((old @marks).has(gap) != (gap == at)) }
+  claim identical(@entries, old @entries)
+
   if @marks.has(at) { @marks.retain(mark => mark != at) } else { @marks.push(at) }
 }
