@@ -1,0 +1,28 @@
+// An unread stone keeps its secret. Swap it for any other that fits what the player knows, and all
+// that the page is told stays the same. So none of that can help them to tell the two apart.
+import ./evidence { evidence_on }
+import ./notebook { Notebook }
+import ./stone { Stone }
+
+// The stones have the same letters and the same number of words, and he'd have said the same of
+// both to each question and each reading in the notebook.
+spec fn are_alike(one: Stone, other: Stone, notes: Notebook) -> Bool {
+  one.letters == other.letters
+    and one.vocabulary_size() == other.vocabulary_size()
+    and (every letters: Text {
+      if notes.has_asked(one, letters) { one.can_divide(letters) == other.can_divide(letters) }
+    })
+    and every words in notes.readings_shown { one.divides_into(words) == other.divides_into(words) }
+}
+
+pub proof fn keeps_its_secret(one: Stone, other: Stone, notes: Notebook, word: Str) {
+  require are_alike(one, other, notes)
+  claim notes.pieces(one) == notes.pieces(other)
+  claim notes.answers(one) == notes.answers(other)
+  claim notes.recall(one, word) == notes.recall(other, word)
+  claim notes.stage(one) == notes.stage(other)
+  claim notes.wrong_readings(one) == notes.wrong_readings(other)
+  claim notes.cost(one) == notes.cost(other)
+  claim evidence_on(word, notes.pieces(one), notes, one)
+    == evidence_on(word, notes.pieces(other), notes, other)
+}
