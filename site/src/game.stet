@@ -1,13 +1,17 @@
-// The stone that's being played, and the notebooks that the browser keeps.
+// The stone that's being played, and the notebooks that the browser keeps. No view is handed a
+// stone until it's been read, so what this file shares is all that the page can give away. Whatever
+// it works out from a stone needs a line in rules/secrecy.stet.
 import json { Json }
 import router
 import storage
+import ./rules/evidence { Evidence }
 import ./rules/laurels { Allowance }
 import ./rules/notebook { Notebook }
 import ./rules/question { Question }
 import ./rules/stone { Stone }
 import ./stones/gallery
 import ./stones/quarry
+import ./stones/relic { Look, Relic }
 
 // The gallery's stones are numbered from 1, and the quarry's go on from there. The limit keeps a
 // link to the next stone from overflowing.
@@ -22,28 +26,40 @@ data Shelf {
 
 Shelf is Json
 
+// A stone of the gallery, as its link shows it.
+pub data Exhibit { title: Text, look: Look, laurels: Int }
+
 live shelf = storage.slot("shelf", Shelf {})
 
 // This is read only once, so that play in another tab doesn't swap the stone in this one.
 var opening_number = @shelf.value.last_played
 
 pub live number = number_in_address() else @opening_number
-pub live is_in_quarry = @number > gallery.relics.size
-pub live quarry_number = @shelf.value.last_quarried else (gallery.relics.size + 1)
-pub live relic = if @is_in_quarry { quarry.dig_up(@number) } else { gallery.relics[@number - 1] }
+pub live is_in_quarry = @number > gallery.relics().size
+pub live quarry_number = @shelf.value.last_quarried else (gallery.relics().size + 1)
+live relic = if @is_in_quarry { quarry.dig_up(@number) } else { gallery.relics()[@number - 1] }
+pub live title = @relic.title
+pub live caption = @relic.caption
+pub live look = @relic.look
 pub live letters = @relic.stone.letters
+pub live vocabulary_size = @relic.stone.vocabulary_size()
 pub live notes = notebook_for(@relic.stone)
 pub live pieces = @notes.pieces(@relic.stone)
 pub live answers = @notes.answers(@relic.stone)
 pub live stage = @notes.stage(@relic.stone)
 pub live is_solved = @stage == :solved
-pub live allowance = Allowance(@relic.stone.vocabulary_size())
+pub live solved_relic: Relic? = if @is_solved { @relic } else { none }
+pub live allowance = Allowance(@vocabulary_size)
+pub live wrong_readings = @notes.wrong_readings(@relic.stone)
 pub live cost = @notes.cost(@relic.stone)
+
+pub live exhibits = gallery.relics()
+  .map(it => Exhibit { title: it.title, look: it.look, laurels: laurels_for(it.stone) })
 
 fn number_in_address() -> StoneNumber? { StoneNumber.of(try router.query("stone")?.to_int()) }
 
 // It's 0 for a stone that hasn't been read.
-pub fn laurels_for(stone: Stone) -> Int {
+fn laurels_for(stone: Stone) -> Int {
   kept = notebook_for(stone)
   if kept.is_solved(stone) {
     Allowance(stone.vocabulary_size()).laurels(kept.cost(stone))
@@ -68,6 +84,10 @@ fn change<R: Owned>(make_change: pure fn(edit Notebook, Stone) -> R) -> R {
 
 // What the stonecutter said about a question's letters, if he has been asked.
 pub fn recall(question: Question) -> Bool? { @notes.recall(@relic.stone, question.on(@letters)) }
+
+pub fn evidence_on(word: Str) -> Evidence {
+  evidence.evidence_on(word, @pieces, @notes, @relic.stone)
+}
 
 pub fn ask(question: Question) {
   _ = change((notebook, stone) => notebook.ask(stone, question))

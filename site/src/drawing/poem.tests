@@ -1,7 +1,7 @@
 import ../stones/gallery
 
 test "every poem fits its stone, at a size that can be read" {
-  relic = gallery.relics[each(0..gallery.relics.size)]
+  relic = gallery.relics()[each(0..gallery.relics().size)]
   face = Face(relic.stone.letters.size, each(true, false))
   poem = Poem(relic.verses, face)
   expect poem.spots.size == relic.stone.letters.size and poem.scale > 0.55

@@ -3,9 +3,12 @@
 import ./relic { Gloss, Look, Relic, Verse }
 
 // These are made while the page is built, so a stone that breaks a rule stops the build.
-pub const relics: List<Relic> = [
+const carved: List<Relic> = [
   doorstep(), well(), small_grave(), curse(), harbor(), sundial(), stele(),
 ]
+
+// This is a function because package.stet can limit who calls one, but not who reads a constant.
+pub fn relics() -> [Relic] { carved }
 
 // A glossary is written "meaning=word meaning=word". Each line is the meanings of its words, in
 // order, and then a translation.

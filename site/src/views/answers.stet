@@ -23,7 +23,7 @@ pub view Answers(on.choose: Question) {
 // These count as questions too, so the total wouldn't add up without them.
 view OtherCosts() {
   live shards = game.notes.shards.size
-  live wrong = game.notes.wrong_readings(game.relic.stone)
+  live wrong = game.wrong_readings
 
   if @shards > 0 {
     <p class="aside spent">

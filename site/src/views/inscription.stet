@@ -24,8 +24,8 @@ pub view Inscription(edit selection: Selection) {
   var press: Press? = none
   var cursor: Size = 0
   live face = Face(game.letters.size, @is_narrow)
-  live poem = Poem(game.relic.verses, @face)
-  live spots = if game.is_solved { @poem.spots } else { @face.spots(spaces_after(game.pieces)) }
+  live poem = game.solved_relic.map(relic => Poem(relic.verses, @face))
+  live spots = @poem?.spots else @face.spots(spaces_after(game.pieces))
 
   fn letter_under(event: PointerEvent) -> Size {
     scale = @face.width() / event.width
@@ -79,12 +79,12 @@ pub view Inscription(edit selection: Selection) {
   }
 
   <div
-    class="stone rock-{game.relic.look.rock.name}"
+    class="stone rock-{game.look.rock.name}"
     class.solved={game.is_solved}
     style.--columns={@face.columns}
     style.--aspect={@face.width() / @face.height()}
   >
-    <Slab look={game.relic.look} face={@face}/>
+    <Slab look={game.look} face={@face}/>
     <svg
       id="inscription"
       viewBox="0 0 {@face.width()} {@face.height()}"
@@ -100,8 +100,8 @@ pub view Inscription(edit selection: Selection) {
     >
       if not game.is_solved { <Chalk spots={@spots} selection={@selection}/> }
       <Letters spots={@spots}/>
-      if game.is_solved {
-        <Meanings labels={@poem.labels}/>
+      if @poem is some(poem) {
+        <Meanings labels={poem.labels}/>
       } else {
         <Wedges spots={@spots}/>
         <PencilMarks spots={@spots}/>

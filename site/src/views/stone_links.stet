@@ -1,13 +1,13 @@
 // A link to each stone of the gallery, and one to the quarry.
 import icons { Icon }
 import ../drawing/slab { emblem_icon }
-import ../game
-import ../stones/gallery
-import ../stones/relic { Relic }
+import ../game { Exhibit }
 
 pub view StoneLinks() {
   <nav aria-label="Stones">
-    for index, relic in gallery.relics key index { <StoneLink number={index + 1} relic={relic}/> }
+    for index, exhibit in game.exhibits key index {
+      <StoneLink number={index + 1} exhibit={exhibit}/>
+    }
     <a
       href="?stone={game.quarry_number}"
       aria-label="The Quarry"
@@ -19,19 +19,19 @@ pub view StoneLinks() {
   </nav>
 }
 
-view StoneLink(number: Int, relic: Relic) {
-  live laurels = game.laurels_for(relic.stone)
-  live name = if @laurels > 0 { "{relic.title}, {@laurels} of 3 laurels" } else { relic.title }
+view StoneLink(number: Int, exhibit: Exhibit) {
+  live laurels = exhibit.laurels
+  live name = if @laurels > 0 { "{exhibit.title}, {@laurels} of 3 laurels" } else { exhibit.title }
 
   <a
     href="?stone={number}"
-    class="rock-{relic.look.rock.name}"
+    class="rock-{exhibit.look.rock.name}"
     class.read={@laurels > 0}
     aria-label={@name}
     data-tip={@name}
     aria-current={if number == game.number { "page" }}
   >
-    <Icon name={emblem_icon(relic.look.emblem)}/>
+    <Icon name={emblem_icon(exhibit.look.emblem)}/>
     <span class="pips">{"•".repeat(@laurels)}</span>
   </a>
 }

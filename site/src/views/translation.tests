@@ -1,5 +1,7 @@
 import test_tabs { css, open_tab }
 import ../playing { ask, position, select, solve_doorstep, spacing }
+import ../stones/gallery
+import ../stones/quarry
 
 with test_tabs
 
@@ -20,6 +22,19 @@ test "a stone that's been read regroups into verses, with each meaning under its
   expect tab.texts(css(".hiding")) == ["ami “friend” hides in selami “stranger”"]
   select(tab, 0, 2)
   expect tab.count(css(".selected")) == 0
+}
+
+test "no stone gives up its poem before it's been read, even with every word listed" {
+  set_time_limit(120s)
+  number = each(1..=9)
+  relic = gallery.relics().get(number - 1) else quarry.dig_up(number)
+  tab = open_tab("/?stone={number}")
+  for _ in 0..relic.stone.vocabulary_size() { tab.click("Dig for a shard") }
+  expect relic.verses.all(verse => not tab.screen().contains(verse.english))
+  expect tab.count(css(".meaning, .hiding, .solved, .read")) == 0
+  tab.click("Show him your reading")
+  expect relic.verses.all(verse => tab.screen().contains(verse.english))
+  expect tab.texts(css(".meaning")) == relic.glosses().map(gloss => gloss.meaning)
 }
 
 test "starting over asks first, and then wipes the notebook" {

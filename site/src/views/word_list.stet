@@ -2,7 +2,7 @@ import icons { Icon }
 import widgets/toasts
 import ../drawing/pigments { pigment_color }
 import ../game
-import ../rules/evidence { evidence_on, uses_of }
+import ../rules/evidence { uses_of }
 import ../rules/notebook { shard_cost }
 import ../rules/pencil { Entry }
 import ../rules/question { Question, Stretch }
@@ -14,9 +14,7 @@ pub view WordList(on.choose: Question) {
   <section id="words" tabindex="-1" aria-label="Your words">
     <header>
       <h2>"Your words"</h2>
-      <span id="word-count">
-        "{@entries.size} listed · he knows {game.relic.stone.vocabulary_size()}"
-      </span>
+      <span id="word-count">"{@entries.size} listed · he knows {game.vocabulary_size}"</span>
     </header>
     if @entries.is_empty() {
       <p class="aside">
@@ -48,7 +46,7 @@ fn dig() {
 }
 
 view WordRow(entry: Entry, on.choose: Question) {
-  live found = evidence_on(entry.word, game.pieces, game.notes, game.relic.stone)
+  live found = game.evidence_on(entry.word)
 
   fn choose() {
     from = appearances(entry.word, game.letters).first() else return

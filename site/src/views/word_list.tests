@@ -50,6 +50,25 @@ test "writing a word down asks nothing, and doesn't change his answer" {
   expect ask(tab, 3, 5) == "No."
 }
 
+// All that the page shows once these stretches are listed, with a blank in place of each one's row.
+fn screen_after_listing(stretches: [(Int, Int)], browser: Str) -> Text {
+  tab = open_tab("/", browser: browser)
+  for (first, last) in stretches { write(tab, first, last) }
+  var screen = tab.screen()
+  for word in tab.texts(css("#words .word")) {
+    screen = screen.replace("[Select {word}]", "_").replace("[Erase {word}]", "_")
+  }
+
+  screen
+}
+
+test "the real words look no different from others that cover the stone as well" {
+  set_time_limit(120s)
+  real = screen_after_listing([(0, 2), (3, 8), (9, 11), (21, 23)], "real")
+  expect real == screen_after_listing([(0, 2), (3, 5), (6, 11), (21, 23)], "mistaken")
+  expect real.contains("_ ×2 not asked _") and real.contains("[Show him your reading]")
+}
+
 test "a word can't be written twice, and nor can a splice" {
   tab = open_tab("/")
   write(tab, 0, 2)

@@ -23,9 +23,9 @@ pub view Workshop() {
   <main on.keydown={run_shortcut(event)}>
     <div class="floor">
       <hgroup>
-        <h2>{game.relic.title}</h2>
+        <h2>{game.title}</h2>
         <p>
-          "{game.relic.caption} "
+          "{game.caption} "
           if game.is_in_quarry { <a href="?stone={game.number + 1}">"Try another"</a> }
         </p>
       </hgroup>
@@ -33,8 +33,8 @@ pub view Workshop() {
       <Bench selection={edit @selection}/>
     </div>
     <aside class="notebook light" aria-label="Your notebook">
-      if game.is_solved {
-        <Translation/>
+      if game.solved_relic is some(relic) {
+        <Translation relic={relic}/>
       } else {
         <WordList on.choose={@selection = Selection.asked(value)}/>
       }
