@@ -16,15 +16,23 @@ pub type Relic {
   pub readonly verses: List<Verse>,
   pub readonly stone: Stone,
 }
+  // The poem that's revealed is the stone's one true division, word for word.
+  claim @stone.divides_into(@verses.flat_map(verse => verse.glosses).map(gloss => gloss.word))
 
 // Fails with a Flaw if the verses wouldn't make a fair puzzle.
 pub fn Relic.new(title: Str, caption: Str, look: Look, verses: [Verse]) -> Relic {
-  words = verses.flat_map(verse => verse.glosses.map(gloss => gloss.word))
+  claim if succeeds { result.verses == verses }
+
+  words = verses.flat_map(verse => verse.glosses).map(gloss => gloss.word)
   Relic { title, caption, look, verses, stone: Stone(words) }
 }
 
 // The inscription's words in order, each with its meaning.
-pub fn Relic.glosses(self) -> List<Gloss> { @verses.flat_map(verse => verse.glosses) }
+pub fn Relic.glosses(self) -> List<Gloss> {
+  claim @stone.divides_into(result.map(gloss => gloss.word))
+
+  @verses.flat_map(verse => verse.glosses)
+}
 
 pub fn Relic.meaning_of(self, word: Str) -> Text? {
   @glosses().first_where(gloss => gloss.word == word).map(gloss => gloss.meaning)
