@@ -1,15 +1,39 @@
 import test_tabs { css, open_tab, wait }
 import ./playing { ask, position, select, solve_doorstep }
+import ./stones/gallery
+import ./stones/quarry
 
 with test_tabs
 
 const title = "hgroup h2"
+const first_release_shelf: Str = embed "samples/first_shelf.json"
 
 test "an address that names no stone opens the doorstep" {
   tab = open_tab(
     each("/", "/?stone=0", "/?stone=-3", "/?stone=granite", "/?stone=9223372036854775807")
   )
   expect tab.texts(css(title)) == ["The Doorstep"] and tab.count(css(".letter")) == 30
+}
+
+// The stones' own tests pin them as native code, and this runs the page's JavaScript.
+test "a link opens the stone that has its number" {
+  number = each(1, 7, 8, 12, 13, 9223372036854775806)
+  relic = gallery.relics().get(number - 1) else quarry.dig_up(number)
+  tab = open_tab("/?stone={number}")
+  expect tab.name_of(css("#inscription")) == "The inscription: {relic.stone.letters}"
+  expect tab.texts(css("#word-count")) == ["0 listed · he knows {relic.stone.vocabulary_size()}"]
+}
+
+test "notes that the first release saved still open beside their stones" {
+  tab = open_tab("/")
+  tab.store(:local, "shelf", first_release_shelf)
+  tab.reload()
+  expect tab.texts(css(title)) == ["Quarry Stone 9"]
+  expect tab.texts(css(".result")) == ["Read in 18 questions."]
+  tab.click("The Well")
+  expect tab.texts(css("#words li")) == ["lu ×6 found on a shard"]
+  expect tab.texts(css(".answer")) == ["lu+ir no", "lu yes"]
+  expect tab.texts(css("#cost")) == ["5 questions"] and tab.count(css(".mark")) == 1
 }
 
 test "reading a stone marks its link, and leads on to the next" {

@@ -1,3 +1,6 @@
+import codec
+import sha256
+
 test "the first 500 stones can all be made, and are all different" {
   expect Set.of(List.filled_by(500, at => dig_up(8 + at).stone.letters)).size == 500
 }
@@ -6,7 +9,25 @@ test "any number gives a stone of six to twelve words" (number: Int) {
   expect 6 <= dig_up(number).stone.vocabulary_size() <= 12
 }
 
-test "a stone stays the same from one release to the next, since links and notebooks depend on it" {
-  expect dig_up(9).glosses().map(gloss => gloss.word).join(" ")
-    == "ozo tun tunoz oreh tun rutee rutee te ozo tunoz te oreh"
+// Links and saved notebooks depend on each stone staying the same from one release to the next. So
+// if one of these fails, mend the quarry, and leave the test as it is.
+fn spaced(number: Int) -> Text { dig_up(number).glosses().map(gloss => gloss.word).join(" ") }
+
+// There's a stone of each size from six words to twelve. The last has the largest number of all.
+test spaced {
+  9                   => "ozo tun tunoz oreh tun rutee rutee te ozo tunoz te oreh"
+  11                  => "nepni aka pizezi nep aka nepni pizezi piin are are aka zez zez piin nep"
+  15                  => "oz vara oro ozra vara vadav oro ori zaoro rosi ori ozra vadav ori oz zaoro vara rosi"
+  20                  => "teda gier giddi tar gid teda giddi idtir tir peda idtir tar tir gid tarir tarir gier peda"
+  8                   => "um urez iv iv heume uziv ziheu heume heru rerip per um uziv per he he urez ziheu heru per rerip"
+  29                  => "kehoh ot zah zah keoto aha oh heka kehoh anene keoto oh naah ot anene aha ot naoh naoh keoto ene ene heka naah"
+  12                  => "usu usubu ubu suiz iz ememe ememe ute usu mute iz eme isuz seme suiz piuz usubu isuz eme ute piuz ubu seme mute"
+  9223372036854775806 => "ipin loip noliv norav loip liv poali piip norav al loip oli noliv piip al rail piip ipin liv pi rail oli pi poali"
+}
+
+// 49 of these were refused at the first try, so they depend on what Stone refuses as well.
+test "the first 500 stones stay the same" {
+  stones = List.filled_by(500, at => spaced(8 + at)).join("\n")
+  expect codec.hex(sha256.sha256(stones))
+    == "853dd16b37249fc119f5050730950e87056d031c6e97ea48f5d35bc6d3a2f1a1"
 }
