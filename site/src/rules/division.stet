@@ -42,8 +42,8 @@ pub spec fn is_sole_division(vocabulary: [Text], letters: [u8], words: [Text]) -
 // Whether the letters have a division other than `words`. A rival has to part from it somewhere, by
 // taking a different word after which the rest still divides.
 pub fn has_rival(vocabulary: [Text], letters: [u8], words: [Text]) -> Bool {
-  proved require is_division(vocabulary, letters, words)
-  claim result or is_sole_division(vocabulary, letters, words)
+  proved require is_division(vocabulary, letters, words) and not vocabulary.has("")
+  claim result == not is_sole_division(vocabulary, letters, words)
 
   if words.is_empty() { return false }
 
@@ -52,7 +52,11 @@ pub fn has_rival(vocabulary: [Text], letters: [u8], words: [Text]) -> Bool {
       and letters.starts_with(word)
       and divides(vocabulary, letters[word.size..])
   )
-  if parts_here or has_rival(vocabulary, letters[words[0].size..], words[1..]) { return true }
+  if parts_here or has_rival(vocabulary, letters[words[0].size..], words[1..]) {
+    proof no_rival_parts(vocabulary, letters, words)
+    return true
+  }
+
   proof sole_first_word(vocabulary, letters, words)
   false
 }

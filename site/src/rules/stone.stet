@@ -18,8 +18,19 @@ pub type Stone { pub readonly letters: Text, words: List<Text>, vocabulary: List
   // A letter is one byte, so the inscription can be cut anywhere.
   claim every letter in @letters.bytes { letter is 'a'..='z' }
 
+// Whether these words, which are their own vocabulary, would keep a Stone's rules.
+spec fn is_sound(words: [Text]) -> Bool {
+  is_sole_division(words, run_together(words), words)
+    and (every word in words { words.count(other => other == word) >= 2 })
+    and (any short in words {
+      any long in words { short != long and long.contains(short) }
+    })
+    and every letter in run_together(words) { letter is 'a'..='z' }
+}
+
 // Carves the words with no spaces between them, or fails with a Flaw.
 pub fn Stone.new(words: [Text]) -> Stone {
+  claim succeeds == is_sound(words)
   claim if succeeds { result.words == words }
 
   if words.any(word => word == "") { fail Flaw.empty_word }
@@ -50,6 +61,7 @@ fn without_spaces(words: [Text]) -> Text {
 
 fn distinct(words: [Text]) -> List<Text> {
   claim every word in words { result.has(word) }
+  claim every word in result { words.has(word) }
   claim result.all_distinct(word => word)
 
   var seen = List<Text>()

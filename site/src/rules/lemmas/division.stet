@@ -76,3 +76,37 @@ proof fn sole_first_word(vocabulary: [Text], letters: [u8], words: [Text]) {
     drop_first(vocabulary, letters, other)
   }
 }
+
+// The converse: if the whole has only one division, then no other word can lead, and the rest has
+// only one too.
+proof fn no_rival_parts(vocabulary: [Text], letters: [u8], words: [Text]) {
+  require is_division(vocabulary, letters, words) and words.size > 0
+  require letters.size <= Size.max_items()
+  claim letters.starts_with(words[0])
+  claim if is_sole_division(vocabulary, letters, words) {
+    is_sole_division(vocabulary, letters[words[0].size..], words[1..])
+      and every word in vocabulary { word == words[0] or not can_lead(vocabulary, letters, word) }
+  }
+
+  drop_first(vocabulary, letters, words)
+  if not is_sole_division(vocabulary, letters, words) { return }
+  prove every word in vocabulary {
+    every rest: [Text] {
+      if word != ""
+          and letters.starts_with(word)
+          and is_division(vocabulary, letters[word.size..], rest) {
+        word == words[0] and rest == words[1..]
+      }
+    }
+  } by {
+    is_the_sole_one(vocabulary, letters, words, [word] + rest)
+  }
+}
+
+proof fn is_the_sole_one(vocabulary: [Text], letters: [u8], words: [Text], other: [Text]) {
+  require is_sole_division(vocabulary, letters, words) and is_division(vocabulary, letters, other)
+  require letters.size <= Size.max_items()
+  claim other == words
+
+  no_more_words_than_letters(other)
+}
