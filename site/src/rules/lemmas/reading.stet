@@ -1,0 +1,20 @@
+part of reading
+
+// Whichever piece is laid first was one of the choices, so no laying beats the best of them.
+proof fn none_leaves_fewer(
+  words: [Text],
+  letters: [u8],
+  loose_from: [Size],
+  at: Int,
+  pieces: [Piece],
+) {
+  require has_best_choices(words, letters, loose_from, 0) and 0 <= at <= letters.size
+  require is_laying(words, letters[at..], pieces)
+  claim loose_from[at] <= count_loose(pieces)
+
+  if pieces.size == 0 { return }
+  prove pieces == [pieces[0]] + pieces[1..]
+  prove letters[at..] == pieces[0].text.bytes + run_together(pieces[1..].map(piece => piece.text))
+  prove is_best_choice(words, letters, loose_from, at, loose_from[at])
+  none_leaves_fewer(words, letters, loose_from, at + pieces[0].text.size, pieces[1..])
+}
