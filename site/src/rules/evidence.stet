@@ -20,6 +20,14 @@ pub fn uses_of(word: Str, pieces: [Piece]) -> Int {
 }
 
 pub fn evidence_on(word: Str, pieces: [Piece], notes: Notebook, stone: Stone) -> Evidence {
+  // A note never puts words in his mouth, and never hides that he said no.
+  claim (result == :on_shard) == any shard in notes.shards { shard == word }
+  claim if result == :accepted { notes.has_asked(stone, word) and stone.can_divide(word) }
+  claim if result == :unasked { not notes.has_asked(stone, word) }
+  claim if result != :on_shard {
+    (result == :refused) == (notes.has_asked(stone, word) and not stone.can_divide(word))
+  }
+
   if notes.shards.any(shard => shard == word) { return :on_shard }
   answer = notes.recall(stone, word)
   if answer == false { return :refused }

@@ -152,6 +152,9 @@ fn next_piece(words: [Text], letters: Str, loose_from: [Size], at: Int) -> Piece
 
 // Every position at which the fragment appears, even where two appearances overlap.
 pub fn appearances(fragment: Str, letters: Str) -> List<Int> {
+  claim result == range_list(0, letters.size)
+    .filter(at => fragment != "" and letters.bytes[at..].starts_with(fragment))
+
   var found = List<Int>()
   for at in 0..letters.size {
     if fits(fragment, letters, at) { found.push(at) }

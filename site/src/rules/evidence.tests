@@ -1,0 +1,19 @@
+import ../stones/gallery
+import ../stones/quarry
+import ../stones/relic { Relic }
+
+fn expect_no_doubts(relic: Relic) {
+  var notes = Notebook {}
+  for gloss in relic.glosses() { notes.pencil.write(gloss.word) }
+  pieces = notes.pieces(relic.stone)
+  for word in notes.pencil.words() {
+    expect not evidence_on(word, pieces, notes, relic.stone).is_against
+    expect uses_of(word, pieces) == relic.glosses().count(gloss => gloss.word == word)
+  }
+}
+
+test "no note casts doubt on a player who has listed just the real words" {
+  expect_no_doubts(gallery.relics()[each(0..gallery.relics().size)])
+}
+
+test "nor does one in the quarry" (number: Int) { expect_no_doubts(quarry.dig_up(number)) }
