@@ -83,6 +83,18 @@ test "nothing that's done at random breaks the page" {
   open_tab("/?stone=3").run_random_steps(60)
 }
 
+test "starting over wipes only the stone in play" {
+  tab = open_tab("/?stone=1")
+  tab.click("Dig for a shard")
+  tab.click("The Well")
+  tab.click("Dig for a shard")
+  tab.click("Start this stone over")
+  tab.click("Start over")
+  expect tab.texts(css("#cost")) == ["0 questions"]
+  tab.click("The Doorstep")
+  expect tab.texts(css("#cost")) == ["3 questions"]
+}
+
 test "going back while it asks about starting over wipes no other stone" {
   tab = open_tab("/?stone=1")
   tab.click("Dig for a shard")

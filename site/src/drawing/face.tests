@@ -33,3 +33,8 @@ test "a stretch has a band for each row, which covers the spaces in it" {
   expect bands(spots, Stretch { from: 0, to: 4 })
     == [Band { left: 36.5, width: 158.0, y: 139.0 }, Band { left: 73.5, width: 42.0, y: 209.0 }]
 }
+
+test "a point picks the gap on its own side of a letter, but none at the inscription's ends" {
+  spots = Face { columns: 3, rows: 1 }.spots([false; 3])
+  expect [70.0, 110.0, 120.0, 160.0].map(x => gap_near(spots, x, 139.0) else -1) == [-1, 1, 2, -1]
+}

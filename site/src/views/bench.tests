@@ -1,4 +1,4 @@
-import test_tabs { css, open_tab }
+import test_tabs { BrowserTab, css, open_tab }
 import ../playing { ask, covered, select, solve_doorstep, write }
 
 with test_tabs
@@ -78,4 +78,108 @@ test "one question over the allowance loses a laurel" {
   expect tab.texts(css(".remark strong")) == ["Well read."]
   expect tab.name_of(css(".result .laurels")) == "2 of 3 laurels"
   expect tab.count(css(".result .earned")) == 2 and tab.texts(css("nav .read")) == ["••"]
+}
+
+test "once a stone has been read, no key changes its score" {
+  tab = open_tab("/")
+  for _ in 0..4 { tab.click("Dig for a shard") }
+  select(tab, 0, 1)
+  tab.click("Show him your reading")
+  tab.press_in(css("#inscription"), "a")
+  expect tab.texts(css(".result")) == ["Read in 12 questions."] and tab.count(css(".answer")) == 0
+}
+
+test "each different wrong reading costs a question" {
+  tab = open_tab("/")
+  for (first, last) in [(0, 14), (15, 29)] { write(tab, first, last) }
+  tab.click("Show him your reading")
+  write(tab, 0, 29)
+  tab.click("Show him your reading")
+  expect tab.texts(css(".spent")) == ["2 went on wrong readings."]
+  expect tab.texts(css("#cost")) == ["2 questions"]
+}
+
+// The doorstep's words are all made of these, so many runs of them divide, and many don't.
+const syllables: List<Text> = ["tor", "sel", "ami", "kun", "sel", "ami", "kun", "ami", "ami", "tor"]
+
+type Syllable = Int where 0 <= it < 10
+data Run { one_end: Syllable, other_end: Syllable }
+type Move = ask(Run, Run?) | write(Run) | mark(Syllable) | reload
+type Moves = List<Move> where it.size <= 6
+
+fn Run.first(self) -> Int { min(@one_end, @other_end) }
+
+fn Run.last(self) -> Int { max(@one_end, @other_end) }
+
+fn Run.letters(self) -> Text { syllables[@first()..@last() + 1].join("") }
+
+fn doorstep_divides(letters: Str) -> Bool {
+  letters.is_empty()
+    or ["tor", "selami", "kun", "ami"].any(
+      word => letters.strip_prefix(word) is some(rest) and doorstep_divides(rest)
+    )
+}
+
+// The doorstep has ten letters to a row.
+fn press_space_at(tab: BrowserTab, at: Int) {
+  cursor = tab.texts(css("#cursor"))[0].cut_last(' ').1?.to_int() else panic("no cursor")
+  tab.focus(css("#inscription"))
+  (rows, columns) = (at / 10 - (cursor - 1) / 10, at % 10 - (cursor - 1) % 10)
+  for _ in 0..rows.abs() {
+    tab.press(if rows > 0 { "down" } else { "up" })
+  }
+
+  for _ in 0..columns.abs() {
+    tab.press(if columns > 0 { "right" } else { "left" })
+  }
+
+  tab.press("space")
+}
+
+fn Run.select(self, tab: BrowserTab) {
+  press_space_at(tab, 3 * @first())
+  press_space_at(tab, 3 * @last() + 2)
+}
+
+test "whatever is written, marked or reloaded, the page shows each true answer once" (
+  moves: Moves,
+) {
+  set_time_limit(120s)
+  tab = open_tab("/")
+  var heard = Map<Text, Text>()
+  for move in moves {
+    tab.press("escape")
+    match move {
+      :ask(first, second) => {
+        first.select(tab)
+        var shown = first.letters()
+        if second is some(joined) {
+          tab.press("s")
+          joined.select(tab)
+          shown.add("+{joined.letters()}")
+        }
+
+        tab.press("a")
+        letters = shown.replace("+", "")
+        is_yes = doorstep_divides(letters)
+        expect tab.texts(css(".remark strong")) == [if is_yes { "Yes." } else { "No." }]
+        if not heard.has(letters) {
+          heard[letters] = "{shown} {if is_yes { "yes" } else { "no" }}"
+        }
+      }
+      :write(run) => {
+        run.select(tab)
+        tab.press("w")
+        expect tab.is_visible("Erase {run.letters()}")
+      }
+      :mark(syllable) => {
+        tab.press("p")
+        press_space_at(tab, 3 * syllable + 1)
+      }
+      :reload => tab.reload()
+    }
+
+    expect tab.texts(css(".answer")) == heard.values().reversed()
+    expect tab.texts(css("#cost")) == [heard.size.with_noun("question", "questions")]
+  }
 }
