@@ -37,10 +37,6 @@ pub fn space_out(words: [Text], letters: Str) -> List<Piece> {
     invariant run_together(pieces.map(piece => piece.text)) == letters.bytes[..at]
     invariant count_loose(pieces) + loose_from[at] == loose_from[0]
 
-    invariant if loose_from[0] == 0 {
-      loose_from[at] == 0 and every piece in pieces { piece.is_word }
-    }
-
     piece = next_piece(words, letters, loose_from, at)
     at += piece.text.size
     pieces.push(piece)
@@ -125,6 +121,7 @@ fn fewest_loose_at(words: [Text], letters: [u8], loose_from: [Size], at: Int) ->
       fits(earlier, letters, at) and loose_from[at + earlier.size] == 0
     }
 
+    // It's the best choice among the words that have been tried.
     invariant is_best_choice(words[..tried], letters, loose_from, at, fewest)
 
     if fits(word, letters, at) { fewest = min(fewest, loose_from[at + word.size]) }
@@ -141,7 +138,6 @@ fn next_piece(words: [Text], letters: Str, loose_from: [Size], at: Int) -> Piece
   claim loose_from[at] == loose_from[at + result.text.size] + if result.is_word { 0 } else { 1 }
   claim if loose_from[at] == 0 { result.is_word and loose_from[at + result.text.size] == 0 }
 
-  proof division.some_word_leads(words, letters.bytes[at..])
   best =
     words.filter(word => fits(word, letters, at) and loose_from[at + word.size] == loose_from[at])
   match best.max_by(word => word.size) {

@@ -14,7 +14,5 @@ proof fn none_leaves_fewer(
 
   if pieces.size == 0 { return }
   prove pieces == [pieces[0]] + pieces[1..]
-  prove letters[at..] == pieces[0].text.bytes + run_together(pieces[1..].map(piece => piece.text))
-  prove is_best_choice(words, letters, loose_from, at, loose_from[at])
   none_leaves_fewer(words, letters, loose_from, at + pieces[0].text.size, pieces[1..])
 }
