@@ -26,42 +26,74 @@ Fewer questions earn more laurels. If you're stuck, a shard gives one real word 
 Seven stones were written by hand. From `?stone=8` on, a quarry invents a language from the number,
 so a link gives a friend the same stone. Your notes are kept in your browser.
 
+## An open question
+
+Should digging ever be free? Today it is in two cases, and each tells the player something that they
+haven't paid for. Digging in vain shows that their list has every real word. Digging up a shard that
+they had erased shows that it has every real word that comes earlier on the stone. Either is a bet,
+since it costs three questions if a word is missing.
+
 ## The rules that it keeps
 
-These are **proved**, of the code in site/src/rules, for calls that return:
+These are **proved**, for calls that return, of site/src/rules and stones/relic.stet:
 
-- He says yes exactly when the stretch or splice has at least one complete division into his words.
-  That holds whatever is in the notebook, so pencil marks and listed words never affect an answer.
-  It holds of the answers that the notebook recalls, too.
-- Every stone's inscription has exactly one division. Every word of its vocabulary appears in that
-  division at least twice, and some word hides inside a longer one. Each stone is checked as it's
-  made, and what's proved is that no stone that breaks these rules can pass.
-- A reading is accepted exactly when it's the true division. Someone who has listed just the real
-  words always wins by showing it, and nobody wins without all of them.
-- Spacing the inscription by your list never loses, adds or reorders a letter, and uses only your
-  words. If your list can cover the whole stone, it does.
-- The word on a shard is a real one.
+- **His answers.** He says yes exactly when the stretch or splice has at least one complete division
+  into his words. That holds whatever is in the notebook, so pencil marks and listed words never
+  affect an answer. Letters are recalled exactly when they've been asked about, with the answer that
+  he gave. Each listed answer has its own question's letters, and no question, reading or shard
+  disturbs an earlier answer.
+- **The stones.** Every stone's inscription has exactly one division. Every word of its vocabulary
+  appears in that division at least twice, and some word hides inside a longer one. The vocabulary
+  has no repeats, so "he knows N" is the number of words to find. The poem's words are that division,
+  in order. Each stone is checked as it's made, and what's proved is that it passes exactly when it
+  keeps these rules and has only the letters a to z.
+- **Winning.** A reading is accepted exactly when it's the true division, and the stone counts as read
+  exactly when such a reading has been shown. Someone who has listed just the real words can always
+  show their reading and win, and nobody wins without all of them.
+- **The secret.** Take two stones with the same letters and the same number of words, of which he
+  would have said the same to each question and reading in the notebook. Their spacing, word notes,
+  answers, stage and question count are the same. This leaves out digging (see above), and the title,
+  caption and look, which are there to be seen.
+- **Spacing** the inscription by your list never loses, adds or reorders a letter, uses only your
+  words, and leaves as few letters loose as any spacing could. Every repeat of a stretch is found.
+- **The notes** say "he said yes", "he said no" or "not asked" of a word only if that's so.
+- **Shards.** Digging lists a real word that you lack, unless you have them all.
+- **The count.** New letters cost one question, a new wrong reading one, and a new shard three.
+  Repeats and the right reading are free. Any count earns one to three laurels, and a lower count
+  never earns fewer.
+
+Those proofs stop at the rules: no claim says that the page passes them the right values, or draws
+what they return. Two things about the page are **checked as it's built**:
+
+- Only game.stet may fetch a stone, and only the notebook may question one (package.stet).
+- Starting over is proved to follow a yes in a dialog, by Stet's experimental model of pages.
 
 These are **only tested**:
 
-- That a sound stone isn't refused (against a slow model), and that the quarry finds one for each
-  number (the first 500, and random ones). It gives up after 1,000 tries.
-- That a list that can't cover the stone leaves as few letters loose as it can (against a slow model).
+- That the page hands a stone to no view until it's been read, and draws real words like false ones.
+- That the stones stay the same, since links and saved notebooks depend on them. The gallery, the
+  quarry's first 500 and its last are pinned, as are notes that the first release saved.
+- That the quarry finds a stone for each number (the first 500, and random ones). It gives up after
+  1,000 tries.
 - That questions alone can settle every gap in the seven stones.
-- That a question is remembered, the question count, the laurels, and the notes beside listed words.
+- That words and meanings pair off, that each hidden word is told, and that the quarry's translations
+  follow their words. Nothing checks the gallery's English beyond the first stone's.
+- Which spacing is chosen in a tie, the other notes beside listed words, and the laurels' thresholds.
 - All that the page draws and does: selecting by mouse, touch and keys, the layout, saving, and links.
+  Generated games are compared with a plain model, both in the notebook and on the page.
 
-The words are hidden from the player, but not from someone who reads the page's code.
+The words are hidden from the player, but not from someone who reads the page's code. Saved notes
+are trusted too, so someone who edits them can forge a shard or a score.
 
 ## The code
 
 | In site/src | |
 |-|-|
-| rules/ | Divisions, stones, questions and the notebook, with no vars or views. Start at division.stet |
+| rules/ | Divisions, stones, questions and the notebook, with no vars or views. Start at division.stet. The secret's proof is secrecy.stet |
 | stones/ | The seven poems (spoilers), and the quarry |
 | drawing/ | The alphabet, the rock, the stonecutter, and where each letter sits |
 | views/ | The inscription, the bench and the notebook |
-| game.stet, commands.stet | The stone in play, what's saved, and what the buttons do |
+| game.stet, commands.stet | The stone in play and what the views may know of it, what's saved, and what the buttons do |
 
 It uses Stet's look, icons, dialog, toasts, tooltips and shortcuts. It leaves out tabs, since each
 stone has an address and so is a link; list_keys, which moves along one axis, where the stone has
