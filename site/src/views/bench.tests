@@ -67,6 +67,14 @@ test "a reading can be shown once no letter is loose, and a wrong one costs a qu
   expect tab.name_of(css(".result .laurels")) == "3 of 3 laurels"
 }
 
+test "he refuses a wrong reading aloud, even just after he has said yes to a stretch" {
+  tab = open_tab("/")
+  for (first, last) in [(0, 2), (3, 11), (21, 23)] { write(tab, first, last) }
+  expect ask(tab, 0, 2) == "Yes."
+  tab.click("Show him your reading")
+  expect tab.has_text(css(".remark"), "No. That isn't where the spaces go.")
+}
+
 test "one question over the allowance loses a laurel" {
   set_time_limit(120s)
   tab = open_tab("/")
