@@ -3,7 +3,23 @@
 //      0  T O R S E L A M I K
 //     10  U N S E L A M I K U
 //     20  N A M I A M I T O R
-import test_tabs { BrowserTab, css }
+import json
+import test_tabs { BrowserTab, css, open_blank_tab }
+import ./rules/notebook { Notebook }
+
+// Starts from saved notes, which is much quicker than writing each word.
+pub fn open_doorstep_listing(words: [Str]) -> BrowserTab {
+  var notes = Notebook {}
+  for word in words { notes.pencil.write(word) }
+  tab = open_blank_tab()
+  tab.store(:local, "shelf", doorstep_shelf(notes))
+  tab.visit("/")
+  tab
+}
+
+fn doorstep_shelf(notes: Notebook) -> Text {
+  `{"notebooks": {"torselamikunselamikunamiamitor": ` + json.encode(notes) + "}}"
+}
 
 // Where the page has drawn a letter's middle.
 pub fn position(tab: BrowserTab, at: Int) -> (F64, F64) {

@@ -1,5 +1,5 @@
 import test_tabs { BrowserTab, css, open_tab }
-import ../playing { ask, covered, select, solve_doorstep, write }
+import ../playing { ask, covered, open_doorstep_listing, select, solve_doorstep, write }
 
 with test_tabs
 
@@ -190,4 +190,37 @@ test "whatever is written, marked or reloaded, the page shows each true answer o
     expect tab.texts(css(".answer")) == heard.values().reversed()
     expect tab.texts(css("#cost")) == [heard.size.with_noun("question", "questions")]
   }
+}
+
+// What a player may do between writing their last word and showing the reading.
+type Fidget = tap(Syllable) | select(Run) | ask | splice | pencil | choose_word
+type Fidgets = List<Fidget> where it.size <= 4
+
+fn Fidget.do_in(self, tab: BrowserTab) {
+  match self {
+    :tap(syllable) => press_space_at(tab, 3 * syllable)
+    :select(run) => run.select(tab)
+    :ask => tab.press("a")
+    :splice => tab.press("s")
+    :pencil => tab.press("p")
+    :choose_word => tab.click("Select tor")
+  }
+}
+
+test "whatever is in hand when a reading is shown, what he says next is his verdict on it" (
+  fidgets: Fidgets,
+  is_right: Bool,
+) {
+  set_time_limit(120s)
+  words = if is_right { ["tor", "selami", "kun", "ami"] } else { ["tor", "sel", "kun", "ami"] }
+  tab = open_doorstep_listing(words)
+  for fidget in fidgets { fidget.do_in(tab) }
+
+  // A splice takes the button's place.
+  if tab.attribute("Splice", "aria-pressed") == "true" { tab.press("s") }
+  tab.click("Show him your reading")
+  expect tab.has_text(
+    css(".remark"),
+    if is_right { "Well read." } else { "No. That isn't where the spaces go." },
+  )
 }
