@@ -91,9 +91,8 @@ test "one question over the allowance loses a laurel" {
 test "once a stone has been read, no key changes its score" {
   tab = open_tab("/")
   for _ in 0..4 { tab.click("Dig for a shard") }
-  select(tab, 0, 1)
   tab.click("Show him your reading")
-  tab.press_in(css("#inscription"), "a")
+  for key in ["space", "a"] { tab.press_in(css("#inscription"), key) }
   expect tab.texts(css(".result")) == ["Read in 12 questions."] and tab.count(css(".answer")) == 0
 }
 

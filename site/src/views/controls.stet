@@ -6,7 +6,13 @@ import ../rules/reading { appearances }
 import ../rules/selection { Selection }
 
 pub view Controls(edit selection: Selection) {
-  <Tray selection={@selection}/>
+  // He speaks of the selection while there is one, so it has to make way for his verdict.
+  fn show_reading() {
+    game.show_reading()
+    @selection = Selection()
+  }
+
+  <Tray selection={@selection} on.show={show_reading()}/>
   <div class="commands">
     for command in Command.all {
       <CommandButton command={command} selection={edit @selection}/>
@@ -14,7 +20,7 @@ pub view Controls(edit selection: Selection) {
   </div>
 }
 
-view Tray(selection: Selection) {
+view Tray(selection: Selection, on.show) {
   <div class="tray">
     if selection.held is some(held) {
       <span class="rubbing held ancient">{held.on(game.letters)}</span>
@@ -23,7 +29,7 @@ view Tray(selection: Selection) {
       <span class="rubbing ancient">{stretch.on(game.letters)}</span>
     }
     if game.stage == :ready and selection.held is none {
-      <button class="primary" on.click={game.show_reading()}>
+      <button class="primary" on.click={on.show()}>
         <Icon name={icons.hammer}/>"Show him your reading"
       </button>
     } else {
