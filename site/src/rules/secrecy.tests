@@ -24,3 +24,17 @@ test "the right list looks just like a wrong one, until a question or a reading 
   _ = notes.show_reading(doorstep)
   expect notes.stage(doorstep) == :solved and notes.stage(twin) == :refused
 }
+
+test "digging doesn't say for nothing that a list has every real word" {
+  var notes = Notebook {}
+  for word in ["tor", "selami", "kun", "ami"] { notes.pencil.write(word) }
+  _ = notes.dig(doorstep)
+  expect notes.cost(doorstep) == 3
+}
+
+test "an erased shard comes back, whichever real words are missing before it" {
+  stone = each(doorstep, twin)
+  var notes = Notebook { shards: ["ami"] }
+  for word in ["tor", "selami", "kun"] { notes.pencil.write(word) }
+  expect notes.dig(stone) == "ami" and notes.cost(stone) == 3
+}
