@@ -2,7 +2,7 @@
 // that the page is told stays the same. So none of that can help them to tell the two apart.
 import ./evidence { evidence_on }
 import ./notebook { Notebook }
-import ./stone { Stone }
+import ./stone { Stone, has_no_more_words }
 
 // The stones have the same letters and the same number of words, and he'd have said the same of
 // both to each question and each reading in the notebook.
@@ -25,4 +25,25 @@ pub proof fn keeps_its_secret(one: Stone, other: Stone, notes: Notebook, word: S
   claim notes.cost(one) == notes.cost(other)
   claim evidence_on(word, notes.pieces(one), notes, one)
     == evidence_on(word, notes.pieces(other), notes, other)
+}
+
+data Dig { found: Text?, is_free: Bool }
+
+fn try_digging(notes: Notebook, stone: Stone) -> Dig {
+  var after = notes
+  found = after.dig(stone)
+  Dig { found, is_free: after.cost(stone) == notes.cost(stone) }
+}
+
+// A dig tells two such stones apart only if it's paid for.
+pub proof fn a_free_dig_tells_nothing(one: Stone, other: Stone, notes: Notebook) {
+  require are_alike(one, other, notes)
+  require every shard in notes.shards { one.knows(shard) and other.knows(shard) }
+  claim if try_digging(notes, one) returns here {
+    if try_digging(notes, other) returns there {
+      if here.is_free { here == there }
+    }
+  }
+
+  has_no_more_words(one, other)
 }
