@@ -21,17 +21,10 @@ been tried only in Chromium.
 4. When your words cover the stone, **show him your reading**. A wrong one costs a question.
 
 Fewer questions earn more laurels. If you're stuck, a shard gives one real word for three questions.
-"How to play", on the page, lists the keys.
+If you've listed them all already, it bears one out. "How to play", on the page, lists the keys.
 
 Seven stones were written by hand. From `?stone=8` on, a quarry invents a language from the number,
 so a link gives a friend the same stone. Your notes are kept in your browser.
-
-## An open question
-
-Should digging ever be free? Today it is in two cases, and each tells the player something that they
-haven't paid for. Digging in vain shows that their list has every real word. Digging up a shard that
-they had erased shows that it has every real word that comes earlier on the stone. Either is a bet,
-since it costs three questions if a word is missing.
 
 ## The rules that it keeps
 
@@ -52,12 +45,15 @@ These are **proved**, for calls that return, of site/src/rules and stones/relic.
   show their reading and win, and nobody wins without all of them.
 - **The secret.** Take two stones with the same letters and the same number of words, of which he
   would have said the same to each question and reading in the notebook. Their spacing, word notes,
-  answers, stage and question count are the same. This leaves out digging (see above), and the title,
-  caption and look, which are there to be seen.
+  answers, stage and question count are the same. If its shards have words of both, a dig that's
+  free on one is free on the other, and finds the same. This leaves out the title, caption and look,
+  which are there to be seen.
 - **Spacing** the inscription by your list never loses, adds or reorders a letter, uses only your
   words, and leaves as few letters loose as any spacing could. Every repeat of a stretch is found.
 - **The notes** say "he said yes", "he said no" or "not asked" of a word only if that's so.
-- **Shards.** Digging lists a real word that you lack, unless you have them all.
+- **Shards.** Digging brings back a shard that you've erased, if there is one. Otherwise it finds a
+  new shard with a real word, until all have been found. That word is one that you lack, unless you
+  have them all.
 - **The count.** New letters cost one question, a new wrong reading one, and a new shard three.
   Repeats and the right reading are free. Any count earns one to three laurels, and a lower count
   never earns fewer.

@@ -86,25 +86,40 @@ pub fn Notebook.recall(self, stone: Stone, letters: Str) -> Bool? {
   @answers(stone).first_where(answer => answer.letters == letters).map(answer => answer.is_yes)
 }
 
-// A hint: finds a potsherd with a real word on it, and lists that. A word is only paid for once.
+// A hint: finds a potsherd with a real word on it, and lists that. If no word is missing, the shard
+// bears out a listed one, since a dig that found nothing would give that away unpaid.
 pub fn Notebook.dig(edit self, stone: Stone) -> Text? {
+  spec before = old self
+  spec erased = before.shards.first_where(shard => not before.pencil.has(shard))
+
+  // An erased shard comes back first, so no word is paid for twice.
+  claim if erased is not none { result == erased and identical(@shards, before.shards) }
+
+  // Otherwise there's a new one, with a real word, until they've all been dug up.
+  claim (result is none) == (erased is none and stone.word_missing_from(before.shards) is none)
+  claim if erased is none and result is some(word) {
+    stone.knows(word) and not before.shards.has(word) and @shards == before.shards + [word]
+  }
+
+  claim @spent(stone)
+    == before.spent(stone) + if erased is none and result is not none { 3 } else { 0 }
+
+  // It lists a new word for as long as one is missing, and disturbs nothing else.
   claim if result is some(word) {
-    stone.knows(word) and @pencil.has(word)
+    if before.pencil.has(word) {
+      @pencil.words() == before.pencil.words() and stone.word_missing_from(@pencil.words()) is none
+    } else {
+      @pencil.words() == before.pencil.words() + [word]
+    }
   } else {
-    identical(self, old self)
+    identical(self, before) and stone.word_missing_from(@pencil.words()) is none
   }
 
-  // It finds a new word for as long as one is missing, and disturbs nothing else.
-  claim (result is none) == (stone.word_missing_from((old @pencil).words()) is none)
   claim identical(@questions, old @questions) and identical(@readings_shown, old @readings_shown)
-  claim if result is some(word) {
-    not (old @pencil).has(word)
-      and @pencil.words() == (old @pencil).words() + [word]
-      and @shards.has(word)
-      and @spent(stone) == (old self).spent(stone) + if (old @shards).has(word) { 0 } else { 3 }
-  }
 
-  word = try stone.word_missing_from(@pencil.words())
+  word = @shards.first_where(shard => not @pencil.has(shard))
+    else stone.word_missing_from(@pencil.words())
+    else try stone.word_missing_from(@shards)
   if not @shards.has(word) { @shards.push(word) }
   @pencil.write(word)
   word

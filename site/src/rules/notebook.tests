@@ -75,6 +75,7 @@ fn is_made_of(words: [Text], letters: Str) -> Bool {
 data Game {
   listed: List<Text> = [],
   heard: List<(Text, Bool)> = [],
+  shards: List<Text> = [],
   bills: Map<Text, Int> = Map(),
   has_won: Bool = false,
 }
@@ -91,8 +92,11 @@ fn Game.follow(edit self, step: Step) {
     :write(word) => if not @listed.has(word.name) { @listed.push(word.name) }
     :erase(word) => @listed.retain(other => other != word.name)
     :mark(_) => {}
-    :dig => if real_words.first_where(word => not @listed.has(word)) is some(word) {
-      @listed.push(word)
+    :dig => {
+      missing = (@shards + real_words).filter(word => not @listed.has(word))
+      word = (missing + real_words.filter(word => not @shards.has(word))).first() else return
+      if not @listed.has(word) { @listed.push(word) }
+      if not @shards.has(word) { @shards.push(word) }
       @bills["shard {word}"] = 3
     }
     :show => if is_made_of(@listed, sample.letters) {

@@ -40,9 +40,9 @@ pub view WordList(on.choose: Question) {
 }
 
 fn dig() {
-  if game.dig() is none {
-    toasts.show("You have every real word already. Erase any that don't belong.")
-  }
+  listed = game.notes.pencil.words()
+  if game.dig() is some(word) and not listed.has(word) { return }
+  toasts.show("You have every real word already. Erase any that don't belong.")
 }
 
 view WordRow(entry: Entry, on.choose: Question) {

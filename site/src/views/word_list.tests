@@ -1,5 +1,5 @@
 import test_tabs { css, open_tab, wait }
-import ../playing { ask, select, spacing, write }
+import ../playing { ask, open_doorstep_listing, select, spacing, write }
 
 with test_tabs
 
@@ -87,10 +87,18 @@ test "a shard gives a real word that isn't listed, and is paid for once" {
   tab.click("Erase selami")
   tab.click("Dig for a shard")
   expect tab.texts(css("#cost")) == ["3 questions"]
-  expect tab.texts(css(".spent")) == ["3 went on 1 shard."]
+  expect tab.texts(css(".spent")) == ["3 went on 1 shard."] and tab.count(css(".toast")) == 0
 }
 
-test "shards alone will read any stone, for one laurel, and digging in vain is free" {
+test "when no word is missing, a shard bears out a listed one at the usual price" {
+  tab = open_doorstep_listing(["sel", "ami", "kun", "selami", "tor"])
+  tab.click("Dig for a shard")
+  expect tab.has_text(css(".toast"), "You have every real word already.")
+  expect tab.texts(css("#words li", showing: "shard")) == ["tor ×2 found on a shard"]
+  expect tab.count(css("#words li")) == 5 and tab.texts(css("#cost")) == ["3 questions"]
+}
+
+test "shards alone will read any stone, for one laurel, and a dig after the last is free" {
   set_time_limit(120s)
   (number, word_count) = each((1, 4), (2, 5), (3, 6), (4, 7), (5, 8), (6, 9), (7, 12), (9, 6))
   tab = open_tab("/?stone={number}")
