@@ -105,6 +105,14 @@ test "going back while it asks about starting over wipes no other stone" {
   expect tab.texts(css("#cost")) == ["3 questions"]
 }
 
+test "a tab that slept through the reading of a stone can't add to its count" {
+  (awake, asleep) = (open_tab("/"), open_tab("/", browser: "asleep"))
+  solve_doorstep(awake)
+  asleep.store(:local, "shelf", awake.stored(:local, "shelf"), is_heard: false)
+  ask(asleep, 0, 1)
+  expect asleep.texts(css(".result")) == ["Read in 0 questions."]
+}
+
 test "a damaged save leaves the page playable" {
   tab = open_tab("/")
   tab.store(
