@@ -1,5 +1,7 @@
+import json
 import test_tabs { css, open_tab, wait }
-import ./playing { ask, position, select, solve_doorstep }
+import ./playing { ask, doorstep_shelf, open_doorstep_listing, position, select, solve_doorstep }
+import ./rules/notebook { Notebook }
 import ./stones/gallery
 import ./stones/quarry
 
@@ -111,6 +113,30 @@ test "a tab that slept through the reading of a stone can't add to its count" {
   asleep.store(:local, "shelf", awake.stored(:local, "shelf"), is_heard: false)
   ask(asleep, 0, 1)
   expect asleep.texts(css(".result")) == ["Read in 0 questions."]
+}
+
+table LateMove | keys: Str               | button: Str {
+  ask          | "shift+right a"         | ""
+  splice       | "space s right space a" | ""
+  write        | "shift+right w"         | ""
+  mark         | "p space"               | ""
+  erase        | ""                      | "Erase tor"
+  dig          | ""                      | "Dig for a shard"
+  show         | ""                      | "Show him your reading"
+}
+
+test "no move changes the notes of a stone that's been read, whatever its tab had drawn" {
+  move = each(LateMove.all)
+  var won = Notebook { readings_shown: [gallery.relics()[0].glosses().map(gloss => gloss.word)] }
+
+  // The second word is laid in place of two real ones, so this list is a wrong reading.
+  for word in ["tor", "selamikun", "selami", "kun", "ami"] { won.pencil.write(word) }
+  tab = open_doorstep_listing(won.pencil.words())
+  tab.store(:local, "shelf", doorstep_shelf(won), is_heard: false)
+  for key in move.keys.words() { tab.press_in(css("#inscription"), key) }
+  if move.button != "" { tab.click(move.button) }
+  expect tab.texts(css(".result")) == ["Read in 0 questions."]
+  expect tab.stored(:local, "shelf")?.contains(json.encode(won)) == true
 }
 
 test "a damaged save leaves the page playable" {

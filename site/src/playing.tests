@@ -17,7 +17,7 @@ pub fn open_doorstep_listing(words: [Str]) -> BrowserTab {
   tab
 }
 
-fn doorstep_shelf(notes: Notebook) -> Text {
+pub fn doorstep_shelf(notes: Notebook) -> Text {
   `{"notebooks": {"torselamikunselamikunamiamitor": ` + json.encode(notes) + "}}"
 }
 
