@@ -82,6 +82,14 @@ fn change<R: Owned>(make_change: pure fn(edit Notebook, Stone) -> R) -> R {
   })
 }
 
+// Makes a move, unless the stone has been read. That's judged by the newest saved notes, since this
+// tab may have missed another's.
+fn play<R: Owned>(make_move: pure fn(edit Notebook, Stone) -> R) -> ignorable R? {
+  change((notebook, stone) => {
+    if notebook.is_solved(stone) { none } else { some(make_move(edit notebook, stone)) }
+  })
+}
+
 // What the stonecutter said about a question's letters, if he has been asked.
 pub fn recall(question: Question) -> Bool? { @notes.recall(@relic.stone, question.on(@letters)) }
 
@@ -89,20 +97,24 @@ pub fn evidence_on(word: Str) -> Evidence {
   evidence.evidence_on(word, @pieces, @notes, @relic.stone)
 }
 
-pub fn ask(question: Question) {
-  _ = change((notebook, stone) => notebook.ask(stone, question))
-}
+pub fn ask(question: Question) { play((notebook, stone) => notebook.ask(stone, question)) }
 
-pub fn write(word: Str) { change((notebook, _) => notebook.pencil.write(word)) }
+pub fn write(word: Str) { play((notebook, _) => notebook.pencil.write(word)) }
 
-pub fn erase(word: Str) { change((notebook, _) => notebook.pencil.erase(word)) }
+pub fn erase(word: Str) { play((notebook, _) => notebook.pencil.erase(word)) }
 
-pub fn toggle_mark(at: Size) { change((notebook, _) => notebook.pencil.toggle_mark(at)) }
+pub fn toggle_mark(at: Size) { play((notebook, _) => notebook.pencil.toggle_mark(at)) }
 
-pub fn show_reading() {
-  _ = change((notebook, stone) => notebook.show_reading(stone))
+pub fn show_reading() { play((notebook, stone) => notebook.show_reading(stone)) }
+
+// Returns whether a word was added to the list.
+pub fn dig() -> Bool {
+  has_added = play((notebook, stone) => {
+    listed = notebook.pencil.words()
+    notebook.dig(stone) is some(word) and not listed.has(word)
+  })
+
+  has_added == true
 }
 
 pub fn start_over() { change((notebook, _) => notebook = Notebook {}) }
-
-pub fn dig() -> Text? { change((notebook, stone) => notebook.dig(stone)) }

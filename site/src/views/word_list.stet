@@ -40,9 +40,9 @@ pub view WordList(on.choose: Question) {
 }
 
 fn dig() {
-  listed = game.notes.pencil.words()
-  if game.dig() is some(word) and not listed.has(word) { return }
-  toasts.show("You have every real word already. Erase any that don't belong.")
+  if not game.dig() {
+    toasts.show("You have every real word already. Erase any that don't belong.")
+  }
 }
 
 view WordRow(entry: Entry, on.choose: Question) {
