@@ -85,3 +85,12 @@ test "lifting a stray finger doesn't end a drag" {
   point_at(tab, 8)
   expect covered(tab, "selected") == ["3-8"]
 }
+
+test "a key that's been looked up in the rules works once they're closed" {
+  tab = open_tab("/")
+  select(tab, 0, 2)
+  tab.click("How to play")
+  tab.click("Back to the stone")
+  tab.press("a")
+  expect tab.texts(css(".answer")) == ["tor yes"]
+}
