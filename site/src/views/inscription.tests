@@ -94,3 +94,21 @@ test "a key that's been looked up in the rules works once they're closed" {
   tab.press("a")
   expect tab.texts(css(".answer")) == ["tor yes"]
 }
+
+table Way      | clicks: Str                     | key: Str {
+  close_rules  | "How to play,Back to the stone" | ""
+  escape_rules | "How to play"                   | "escape"
+  gallery      | "The Well"                      | ""
+  quarry       | "The Well,The Quarry"           | ""
+  another      | "Try another"                   | ""
+  same_stone   | "The Quarry,The Quarry"         | ""
+}
+
+test "every control that leads to a stone leaves the shortcuts working" {
+  way = each(Way.all)
+  tab = open_tab("/?stone=8")
+  for control in way.clicks.split(',') { tab.click(control) }
+  if way.key != "" { tab.press(way.key) }
+  tab.press("p")
+  expect tab.attribute("Pencil", "aria-pressed") == "true"
+}
