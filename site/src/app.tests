@@ -80,6 +80,13 @@ test "on a phone the largest stone fits, and the bench is in reach" {
   expect ask(tab, 8, 10) == "Yes."
 }
 
+test "choosing a tall stone on a phone doesn't scroll the top bar away" {
+  tab = open_tab("/")
+  tab.resize(360, 640)
+  tab.click("The King's Stele")
+  expect tab.bounding_box(css("h1")).y >= 0.0
+}
+
 test "nothing that's done at random breaks the page" {
   set_time_limit(180s)
   open_tab("/?stone=3").run_random_steps(60)

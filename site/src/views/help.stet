@@ -2,19 +2,25 @@ import icons { Icon }
 import widgets/dialog
 import widgets/shortcuts
 import ../commands
+import ./workshop { focus_workshop }
 
 pub view Help() {
   var is_open = false
+
+  fn close() {
+    @is_open = false
+    focus_workshop()
+  }
 
   <button class="ghost opener" aria-label="How to play" on.click={@is_open = true}>
     <Icon name={icons.book_open}/><span class="wide-only">"How to play"</span>
   </button>
   if @is_open {
-    <dialog.Dialog class="help" aria-label="The rules" on.close={@is_open = false}>
+    <dialog.Dialog class="help" aria-label="The rules" on.close={close()}>
       <h2 tabindex="-1" autofocus>"How to play"</h2>
       <Rules/>
       <Keys/>
-      <button class="primary" on.click={@is_open = false}>"Back to the stone"</button>
+      <button class="primary" on.click={close()}>"Back to the stone"</button>
     </dialog.Dialog>
   }
 }

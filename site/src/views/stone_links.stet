@@ -2,6 +2,7 @@
 import icons { Icon }
 import ../drawing/slab { emblem_icon }
 import ../game { Exhibit }
+import ./workshop { focus_workshop }
 
 pub view StoneLinks() {
   <nav aria-label="Stones">
@@ -13,6 +14,7 @@ pub view StoneLinks() {
       aria-label="The Quarry"
       data-tip="The Quarry: stones without end"
       aria-current={if game.is_in_quarry { "page" }}
+      on.click={focus_workshop()}
     >
       <Icon name={icons.pickaxe}/>
     </a>
@@ -30,6 +32,7 @@ view StoneLink(number: Int, exhibit: Exhibit) {
     aria-label={@name}
     data-tip={@name}
     aria-current={if number == game.number { "page" }}
+    on.click={focus_workshop()}
   >
     <Icon name={emblem_icon(exhibit.look.emblem)}/>
     <span class="pips">{"•".repeat(@laurels)}</span>

@@ -12,7 +12,7 @@ main {
 .floor { display: flex; flex-direction: column; gap: 1.1rem }
 
 hgroup { text-align: center }
-hgroup h2 { margin: 0; font-size: 1.6rem; font-weight: 400 }
+hgroup h2 { margin: 0; font-size: 1.6rem; font-weight: 400; outline: none }
 hgroup p { margin: 0; font-style: italic }
 
 /* The floor sets the height, and a full notebook scrolls. */

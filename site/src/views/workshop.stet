@@ -10,6 +10,10 @@ import ./score { Score }
 import ./translation { Translation }
 import ./word_list { WordList }
 
+// Shortcuts aren't heard in the top bar, so its controls pass the focus on. It goes to the title,
+// since focusing a tall stone would scroll the page.
+pub fn focus_workshop() { Window.focus("stone-title") }
+
 pub view Workshop() {
   var selection = Selection()
   var listener = shortcuts.Listener()
@@ -23,7 +27,7 @@ pub view Workshop() {
   <main on.keydown={run_shortcut(event)}>
     <div class="floor">
       <hgroup>
-        <h2>{game.title}</h2>
+        <h2 id="stone-title" tabindex="-1">{game.title}</h2>
         <p>
           "{game.caption} "
           if game.is_in_quarry { <a href="?stone={game.number + 1}">"Try another"</a> }
