@@ -1,4 +1,4 @@
-import test_tabs { open_tab }
+import test_tabs { css, open_tab }
 
 with test_tabs
 
@@ -8,4 +8,14 @@ test "the keys can be looked up in a small window" {
   tab.resize(640, 400)
   tab.click("How to play")
   expect tab.is_visible("Playing by keyboard")
+}
+
+test "the rules say the same at every width" {
+  tab = open_tab("/")
+  tab.click("How to play")
+  tab.click("Playing by keyboard")
+  in_full = tab.texts(css("dialog"))
+  expect in_full[0].contains("Write it down")
+  tab.resize(each(320, 640, 800, 1000), 600)
+  expect tab.texts(css("dialog")) == in_full
 }
