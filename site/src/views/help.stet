@@ -56,7 +56,7 @@ view Rules() {
 }
 
 view Keys() {
-  <details class="wide-only">
+  <details>
     <summary>"Playing by keyboard"</summary>
     <p>
       "Tab to the stone, and move with the arrow keys. Hold Shift to select, or press Space at each end. With the pencil, Space marks the gap after a letter."
