@@ -9,6 +9,10 @@ pub fn Allowance.new(vocabulary_size: Int) -> Allowance {
 pub fn Allowance.laurels(self, questions: Int) -> Int {
   claim 1 <= result <= 3
 
+  // The page quotes both limits, as "up to" so many questions.
+  claim (result == 3) == (questions <= @for_three)
+  claim (result == 1) == (questions > @for_three and questions > @for_two)
+
   if questions <= @for_three { 3 } else if questions <= @for_two { 2 } else { 1 }
 }
 

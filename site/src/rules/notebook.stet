@@ -4,7 +4,7 @@ import json { Json }
 import ./division { has_division }
 import ./pencil { Pencil }
 import ./question { Question }
-import ./reading { Piece, space_out }
+import ./reading { Piece, count_loose, is_laying, space_out }
 import ./stone { Stone }
 
 pub const shard_cost = 3
@@ -116,6 +116,7 @@ pub fn Notebook.dig(edit self, stone: Stone) -> Text? {
   }
 
   claim identical(@questions, old @questions) and identical(@readings_shown, old @readings_shown)
+  claim identical(@pencil.marks, before.pencil.marks)
 
   word = @shards.first_where(shard => not @pencil.has(shard))
     else stone.word_missing_from(@pencil.words())
@@ -127,6 +128,14 @@ pub fn Notebook.dig(edit self, stone: Stone) -> Text? {
 
 // The inscription as the word list spaces it out.
 pub fn Notebook.pieces(self, stone: Stone) -> List<Piece> {
+  // It's this list on these letters, and no way of laying it leaves fewer of them loose.
+  claim is_laying(@pencil.words(), stone.letters, result)
+  claim every other: [Piece] {
+    if is_laying(@pencil.words(), stone.letters, other) {
+      count_loose(result) <= count_loose(other)
+    }
+  }
+
   space_out(@pencil.words(), stone.letters)
 }
 
@@ -154,6 +163,7 @@ pub fn Notebook.show_reading(edit self, stone: Stone) -> Verdict {
 
   claim identical(self, Notebook { ..old self, readings_shown: @readings_shown })
   claim if result == :unfinished { identical(self, old self) }
+  claim every shown in old @readings_shown { @readings_shown.has(shown) }
 
   // Only a wrong reading costs a question, and only the first time that it's shown.
   spec is_new = old (not @readings_shown.has(@pieces(stone).map(piece => piece.text)))
@@ -180,6 +190,13 @@ pub fn Notebook.stage(self, stone: Stone) -> Stage {
   claim (result == :solved) == @is_solved(stone)
   claim if result != :solved {
     (result is :loose(_)) == not has_division(@pencil.words(), stone.letters)
+  }
+
+  claim if result is :loose(letters) { letters == count_loose(@pieces(stone)) }
+
+  // He's never said to have refused a reading that he hasn't been shown.
+  claim if result is :ready | :refused {
+    (result == :refused) == @readings_shown.has(@pieces(stone).map(piece => piece.text))
   }
 
   // The page offers to show only a reading that's ready, so the right list has to get there.

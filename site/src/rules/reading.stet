@@ -7,13 +7,13 @@ part lemmas/reading
 pub data Piece { text: Text, is_word: Bool }
 
 // Whether the pieces spell the letters, and each is a listed word or a single letter.
-spec fn is_laying(words: [Text], letters: [u8], pieces: [Piece]) -> Bool {
+pub spec fn is_laying(words: [Text], letters: [u8], pieces: [Piece]) -> Bool {
   run_together(pieces.map(piece => piece.text)) == letters and every piece in pieces {
     if piece.is_word { words.has(piece.text) and piece.text != "" } else { piece.text.size == 1 }
   }
 }
 
-spec fn count_loose(pieces: [Piece]) -> Int { pieces.count(piece => not piece.is_word) }
+pub spec fn count_loose(pieces: [Piece]) -> Int { pieces.count(piece => not piece.is_word) }
 
 // Lays the words over the letters so as to leave the fewest loose. Where that leaves a choice, it
 // takes the longest word at the earliest place.
