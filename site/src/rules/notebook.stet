@@ -115,7 +115,7 @@ pub fn Notebook.dig(edit self, stone: Stone) -> Text? {
     identical(self, before) and stone.word_missing_from(@pencil.words()) is none
   }
 
-  claim identical(@questions, old @questions) and identical(@readings_shown, old @readings_shown)
+  claim identical(self, Notebook { ..before, pencil: @pencil, shards: @shards })
   claim identical(@pencil.marks, before.pencil.marks)
 
   word = @shards.first_where(shard => not @pencil.has(shard))

@@ -29,6 +29,7 @@ pub proof fn keeps_its_secret(one: Stone, other: Stone, notes: Notebook, word: S
 
 data Dig { found: Text?, is_free: Bool }
 
+// Only the claim below uses this. A spec function can't assume that `dig` returns.
 fn try_digging(notes: Notebook, stone: Stone) -> Dig {
   var after = notes
   found = after.dig(stone)

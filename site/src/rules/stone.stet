@@ -107,20 +107,16 @@ pub fn Stone.vocabulary_size(self) -> Int {
 
 pub spec fn Stone.knows(self, word: Text) -> Bool { @vocabulary.has(word) }
 
+pub spec fn Stone.knows_words_of(self, other: Stone) -> Bool {
+  every word in other.vocabulary { @knows(word) }
+}
+
 // If one stone's words are all another's, and it has as many, then the other has no more.
 pub proof fn has_no_more_words(one: Stone, other: Stone) {
   require one.vocabulary_size() == other.vocabulary_size()
-  claim if every word: Text {
-    if one.knows(word) { other.knows(word) }
-  } {
-    every word: Text {
-      if other.knows(word) { one.knows(word) }
-    }
-  }
+  claim if other.knows_words_of(one) { one.knows_words_of(other) }
 
-  if every word in one.vocabulary { other.knows(word) } {
-    pigeonhole(one.vocabulary, word => word, other.vocabulary)
-  }
+  if other.knows_words_of(one) { pigeonhole(one.vocabulary, word => word, other.vocabulary) }
 }
 
 // The inscription's first word that isn't on the list.
