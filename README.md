@@ -22,9 +22,27 @@ been tried only in Chromium.
 
 Fewer questions earn more laurels. If you're stuck, a shard gives one real word for three questions.
 If you've listed them all already, it bears one out. "How to play", on the page, lists the keys.
+They aren't heard while the focus is in the top bar.
 
 Seven stones were written by hand. From `?stone=8` on, a quarry invents a language from the number,
 so a link gives a friend the same stone. Your notes are kept in your browser.
+
+## Open questions
+
+The spec doesn't settle these.
+
+- **Should a dig cost three questions when no word is missing?** Today it does. If it were free, a
+  player could erase the words that they doubt and dig, to learn unpaid that all of them are false.
+- **Should starting over wipe the count?** Today it does, so someone can dig up every word, start
+  over, and earn three laurels for no questions. The alternative is to keep the first try's score.
+- **Should the plain address name its stone?** Today it opens the stone that was last played, and
+  stays plain, so a friend who's sent it gets another stone. Adding `?stone=` would mend that, but a
+  bookmark would then stay on one stone.
+- **Should a damaged save be mended?** Play can't make one. Today a repeated word or question is
+  listed twice, and the question counts twice. One unreadable notebook opens all of them empty,
+  without a word, though the browser keeps the old text.
+- **Should the quarry avoid rude words?** Today it doesn't: stone 561 has an offensive English word,
+  and 2494 a slur. Screening them would change those stones, and so their links and notebooks.
 
 ## The rules that it keeps
 
@@ -41,32 +59,38 @@ These are **proved**, for calls that return, of site/src/rules and stones/relic.
   in order. Each stone is checked as it's made, and what's proved is that it passes exactly when it
   keeps these rules and has only the letters a to z.
 - **Winning.** A reading is accepted exactly when it's the true division, and the stone counts as read
-  exactly when such a reading has been shown. Someone who has listed just the real words can always
-  show their reading and win, and nobody wins without all of them.
+  exactly when such a reading has been shown. One counts as refused only if he's been shown it.
+  Someone who has listed just the real words can always show their reading and win, and nobody wins
+  without all of them.
 - **The secret.** Take two stones with the same letters and the same number of words, of which he
   would have said the same to each question and reading in the notebook. Their spacing, word notes,
   answers, stage and question count are the same. If its shards have words of both, a dig that's
   free on one is free on the other, and finds the same. This leaves out the title, caption and look,
   which are there to be seen.
 - **Spacing** the inscription by your list never loses, adds or reorders a letter, uses only your
-  words, and leaves as few letters loose as any spacing could. Every repeat of a stretch is found.
+  words, and leaves as few letters loose as any spacing could. Those are counted truly, and every
+  repeat of a stretch is found.
 - **The notes** say "he said yes", "he said no" or "not asked" of a word only if that's so.
 - **Shards.** Digging brings back a shard that you've erased, if there is one. Otherwise it finds a
   new shard with a real word, until all have been found. That word is one that you lack, unless you
   have them all.
 - **The count.** New letters cost one question, a new wrong reading one, and a new shard three.
-  Repeats and the right reading are free. Any count earns one to three laurels, and a lower count
-  never earns fewer.
+  Repeats and the right reading are free. A count earns three laurels up to one limit, two up to
+  another and otherwise one, so a lower count never earns fewer.
 
 Those proofs stop at the rules: no claim says that the page passes them the right values, or draws
 what they return. Two things about the page are **checked as it's built**:
 
-- Only game.stet may fetch a stone, and only the notebook may question one (package.stet).
-- Starting over is proved to follow a yes in a dialog, by Stet's experimental model of pages.
+- Only game.stet may fetch a stone, and only the notebook may question one (package.stet). That
+  covers functions, so it wouldn't stop a stone from being shared as a public constant.
+- Starting over is proved to follow a yes in a dialog, by Stet's experimental model of pages. No
+  claim says that nothing else wipes a notebook.
 
 These are **only tested**:
 
 - That the page hands a stone to no view until it's been read, and draws real words like false ones.
+- That what he says after a reading is his verdict, since showing one puts down the selection.
+- That no move changes a read stone's notes, even from a tab that missed the win.
 - That the stones stay the same, since links and saved notebooks depend on them. The gallery, the
   quarry's first 500 and its last are pinned, as are notes that the first release saved.
 - That the quarry finds a stone for each number (the first 500, and random ones). It gives up after
@@ -74,7 +98,7 @@ These are **only tested**:
 - That questions alone can settle every gap in the seven stones.
 - That words and meanings pair off, that each hidden word is told, and that the quarry's translations
   follow their words. Nothing checks the gallery's English beyond the first stone's.
-- Which spacing is chosen in a tie, the other notes beside listed words, and the laurels' thresholds.
+- Which spacing is chosen in a tie, the other notes beside listed words, and the laurels' two limits.
 - All that the page draws and does: selecting by mouse, touch and keys, the layout, saving, and links.
   Generated games are compared with a plain model, both in the notebook and on the page.
 
