@@ -21,8 +21,11 @@ been tried only in Chromium.
 4. When your words cover the stone, **show him your reading**. A wrong one costs a question.
 
 Fewer questions earn more laurels. If you're stuck, a shard gives one real word for three questions.
-If you've listed them all already, it bears one out. "How to play", on the page, lists the keys.
-They aren't heard while the focus is in the top bar.
+If you've listed them all already, it bears one out at the same price, since a free dig would tell
+you that none is missing. Starting over wipes the count with the notes, so the laurels are your own
+affair.
+
+"How to play", on the page, lists the keys. They aren't heard while the focus is in the top bar.
 
 Seven stones were written by hand. From `?stone=8` on, a quarry invents a language from the number,
 so a link gives a friend the same stone. Your notes are kept in your browser.
@@ -31,16 +34,9 @@ so a link gives a friend the same stone. Your notes are kept in your browser.
 
 The spec doesn't settle these.
 
-- **Should a dig cost three questions when no word is missing?** Today it does. If it were free, a
-  player could erase the words that they doubt and dig, to learn unpaid that all of them are false.
-- **Should starting over wipe the count?** Today it does, so someone can dig up every word, start
-  over, and earn three laurels for no questions. The alternative is to keep the first try's score.
 - **Should the plain address name its stone?** Today it opens the stone that was last played, and
   stays plain, so a friend who's sent it gets another stone. Adding `?stone=` would mend that, but a
   bookmark would then stay on one stone.
-- **Should a damaged save be mended?** Play can't make one. Today a repeated word or question is
-  listed twice, and the question counts twice. One unreadable notebook opens all of them empty,
-  without a word, though the browser keeps the old text.
 - **Should the quarry avoid rude words?** Today it doesn't: stone 561 has an offensive English word,
   and 2494 a slur. Screening them would change those stones, and so their links and notebooks.
 
@@ -102,8 +98,13 @@ These are **only tested**:
 - All that the page draws and does: selecting by mouse, touch and keys, the layout, saving, and links.
   Generated games are compared with a plain model, both in the notebook and on the page.
 
-The words are hidden from the player, but not from someone who reads the page's code. Saved notes
-are trusted too, so someone who edits them can forge a shard or a score.
+## Limits
+
+- The words are hidden from the player, but not from someone who reads the page's code. Saved notes
+  are trusted too, so someone who edits them can forge a shard or a score.
+- A save that was damaged from outside isn't mended. A repeated word or question is listed twice,
+  and the question counts twice. One unreadable notebook opens all of them empty, without a word,
+  though the browser keeps the old text.
 
 ## The code
 
