@@ -9,6 +9,11 @@ test "any number gives a stone of six to twelve words" (number: Int) {
   expect 6 <= dig_up(number).stone.vocabulary_size() <= 12
 }
 
+test "no offensive word is carved, whether it's whole, inside a word or across two" {
+  letters = dig_up(each(561, 1485, 2494, 241, 311, 415)).stone.letters
+  for word in ["rape", "dago", "kike", "nazi"] { expect not letters.contains(word) }
+}
+
 // Links and saved notebooks depend on each stone staying the same from one release to the next. So
 // if one of these fails, mend the quarry, and leave the test as it is.
 fn spaced(number: Int) -> Text { dig_up(number).glosses().map(gloss => gloss.word).join(" ") }
