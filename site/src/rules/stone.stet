@@ -1,5 +1,6 @@
 // A stone, and the stonecutter who knows its words.
 import ./division { divides, has_division, has_rival, is_division, is_sole_division, run_together }
+import ./offensive { offensive_words }
 
 // Why a row of words can't be a puzzle.
 pub type Flaw = empty_word | not_a_letter | used_once(Text) | nothing_hidden | two_divisions
@@ -17,6 +18,16 @@ pub type Stone { pub readonly letters: Text, words: List<Text>, vocabulary: List
   claim @vocabulary.all_distinct(word => word)
   // A letter is one byte, so the inscription can be cut anywhere.
   claim every letter in @letters.bytes { letter is 'a'..='z' }
+  // It spells no offensive word.
+  claim is_decent(@letters, @words)
+
+// With no spaces, a word is as plain inside another or across two. One of under four letters turns
+// up by chance too often for that, so it counts only as a word of its own.
+spec fn is_decent(letters: [u8], words: [Text]) -> Bool {
+  every word in offensive_words {
+    if word.size >= 4 { not letters.contains(word) } else { not words.has(word) }
+  }
+}
 
 // Whether these words, which are their own vocabulary, would keep a Stone's rules.
 spec fn is_sound(words: [Text]) -> Bool {

@@ -1,5 +1,6 @@
 import codec
 import sha256
+import ../rules/offensive { offensive_words }
 
 test "the first 500 stones can all be made, and are all different" {
   expect Set.of(List.filled_by(500, at => dig_up(8 + at).stone.letters)).size == 500
@@ -13,6 +14,21 @@ test "no offensive word is carved, whether it's whole, inside a word or across t
   letters = dig_up(each(561, 1485, 2494, 241, 311, 415)).stone.letters
   for word in ["rape", "dago", "kike", "nazi"] { expect not letters.contains(word) }
 }
+
+fn offenses_on(number: Int) -> List<Text> {
+  inscription = " {spaced(number)} "
+  offensive_words.filter(word => {
+    inscription.contains(" {word} ")
+      or (word.size > 3 and inscription.replace(" ", "").contains(word))
+  })
+}
+
+test "of the first 500 stones, none spells a listed word" {
+  expect List.filled_by(500, at => 8 + at).filter(number => not offenses_on(number).is_empty())
+    == []
+}
+
+test "nor does any other" (number: Int) { expect offenses_on(number) == [] }
 
 // Links and saved notebooks depend on each stone staying the same from one release to the next. So
 // if one of these fails, mend the quarry, and leave the test as it is.
@@ -28,6 +44,20 @@ test spaced {
   29                  => "kehoh ot zah zah keoto aha oh heka kehoh anene keoto oh naah ot anene aha ot naoh naoh keoto ene ene heka naah"
   12                  => "usu usubu ubu suiz iz ememe ememe ute usu mute iz eme isuz seme suiz piuz usubu isuz eme ute piuz ubu seme mute"
   9223372036854775806 => "ipin loip noliv norav loip liv poali piip norav al loip oli noliv piip al rail piip ipin liv pi rail oli pi poali"
+}
+
+// Of the first 500 numbers, these had an offensive word on their stones in the first release.
+const recarved = [
+  88, 121, 169, 174, 198, 215, 220, 241, 258, 271, 300, 311, 332, 335, 349, 365, 368, 395, 412, 415,
+  424, 425, 443, 496,
+]
+
+fn digest(numbers: [Int]) -> Text { codec.hex(sha256.sha256(numbers.map(spaced).join("\n"))) }
+
+// Many of these were refused at the first try, so they depend on what Stone refuses as well.
+test "the rest of the first 500 stones stay as the first release had them" {
+  expect digest(List.filled_by(500, at => 8 + at).filter(number => not recarved.has(number)))
+    == "1a265fd973a225197511951845e3a69433a416f957961607838d143b8dd5246e"
 }
 
 // 49 of these were refused at the first try, so they depend on what Stone refuses as well.
