@@ -37,8 +37,6 @@ The spec doesn't settle these.
 - **Should the plain address name its stone?** Today it opens the stone that was last played, and
   stays plain, so a friend who's sent it gets another stone. Adding `?stone=` would mend that, but a
   bookmark would then stay on one stone.
-- **Should the quarry avoid rude words?** Today it doesn't: stone 561 has an offensive English word,
-  and 2494 a slur. Screening them would change those stones, and so their links and notebooks.
 
 ## The rules that it keeps
 
@@ -52,8 +50,9 @@ These are **proved**, for calls that return, of site/src/rules and stones/relic.
 - **The stones.** Every stone's inscription has exactly one division. Every word of its vocabulary
   appears in that division at least twice, and some word hides inside a longer one. The vocabulary
   has no repeats, so "he knows N" is the number of words to find. The poem's words are that division,
-  in order. Each stone is checked as it's made, and what's proved is that it passes exactly when it
-  keeps these rules and has only the letters a to z.
+  in order. No stone spells a listed offensive word of four letters or more anywhere in its letters,
+  or has a shorter one as a whole word. Each stone is checked as it's made, and what's proved is that
+  it passes exactly when it keeps these rules and has only the letters a to z.
 - **Winning.** A reading is accepted exactly when it's the true division, and the stone counts as read
   exactly when such a reading has been shown. One counts as refused only if he's been shown it.
   Someone who has listed just the real words can always show their reading and win, and nobody wins
@@ -88,7 +87,8 @@ These are **only tested**:
 - That what he says after a reading is his verdict, since showing one puts down the selection.
 - That no move changes a read stone's notes, even from a tab that missed the win.
 - That the stones stay the same, since links and saved notebooks depend on them. The gallery, the
-  quarry's first 500 and its last are pinned, as are notes that the first release saved.
+  quarry's first 500 and its last are pinned, as are notes that the first release saved. A number
+  whose stone spelled a listed word in that release has another now, with an empty notebook.
 - That the quarry finds a stone for each number (the first 500, and random ones). It gives up after
   1,000 tries.
 - That questions alone can settle every gap in the seven stones.
@@ -100,6 +100,9 @@ These are **only tested**:
 
 ## Limits
 
+- The list of English slurs and obscenities, in rules/offensive.stet, is the limit of the screening.
+  A stone may still spell a word that isn't on it, or a listed one of three letters inside a word or
+  across two, and a splice can spell anything. The list is fixed, since changing it changes stones.
 - The words are hidden from the player, but not from someone who reads the page's code. Saved notes
   are trusted too, so someone who edits them can forge a shard or a score.
 - A save that was damaged from outside isn't mended. A repeated word or question is listed twice,

@@ -9,6 +9,7 @@ with test_tabs
 
 const title = "hgroup h2"
 const first_release_shelf: Str = embed "samples/first_shelf.json"
+const unscreened_shelf: Str = embed "samples/unscreened_shelf.json"
 
 test "an address that names no stone opens the doorstep" {
   tab = open_tab(
@@ -36,6 +37,25 @@ test "notes that the first release saved still open beside their stones" {
   expect tab.texts(css("#words li")) == ["lu ×6 found on a shard"]
   expect tab.texts(css(".answer")) == ["lu+ir no", "lu yes"]
   expect tab.texts(css("#cost")) == ["5 questions"] and tab.count(css(".mark")) == 1
+}
+
+test "a number whose stone was offensive opens its new one, and the same after a reload" {
+  number = each(241, 311, 415, 561, 1485, 2494)
+  carved = "The inscription: {quarry.dig_up(number).stone.letters}"
+  tab = open_tab("/?stone={number}")
+  expect tab.name_of(css("#inscription")) == carved
+  tab.reload()
+  expect tab.name_of(css("#inscription")) == carved
+}
+
+// It was saved with a question on 561, which was offensive then, and one on 562.
+test "a stone that was replaced has an empty notebook, and its neighbor keeps its own" {
+  tab = open_tab("/?stone=561")
+  tab.store(:local, "shelf", unscreened_shelf)
+  tab.reload()
+  expect tab.texts(css("#cost")) == ["0 questions"] and tab.count(css(".answer")) == 0
+  tab.click("Try another")
+  expect tab.texts(css("#cost")) == ["1 question"] and tab.texts(css(".answer")) == ["seso yes"]
 }
 
 test "reading a stone marks its link, and leads on to the next" {

@@ -14,3 +14,11 @@ pub const offensive_words: List<Text> = [
   "spaz", "sperm", "spic", "spik", "squaw", "tit", "tits", "tosser", "towelhead", "trannie",
   "tranny", "turd", "twat", "vagina", "wank", "wetback", "whore", "wog", "wop", "yid",
 ]
+
+pub fn first_offense(letters: Str, words: [Text]) -> Text? {
+  offensive_words.first_where(word => if word.size < 4 {
+    words.has(word)
+  } else {
+    letters.contains(word)
+  })
+}

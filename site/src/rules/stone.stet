@@ -1,9 +1,15 @@
 // A stone, and the stonecutter who knows its words.
 import ./division { divides, has_division, has_rival, is_division, is_sole_division, run_together }
-import ./offensive { offensive_words }
+import ./offensive { first_offense, offensive_words }
 
 // Why a row of words can't be a puzzle.
-pub type Flaw = empty_word | not_a_letter | used_once(Text) | nothing_hidden | two_divisions
+pub type Flaw =
+  | empty_word
+  | not_a_letter
+  | used_once(Text)
+  | nothing_hidden
+  | two_divisions
+  | offensive(Text)
 
 pub type Stone { pub readonly letters: Text, words: List<Text>, vocabulary: List<Text> }
   // The inscription has one division under the vocabulary, and no other.
@@ -36,6 +42,7 @@ spec fn is_sound(words: [Text]) -> Bool {
     and (any short in words {
       any long in words { short != long and long.contains(short) }
     })
+    and is_decent(run_together(words), words)
     and every letter in run_together(words) { letter is 'a'..='z' }
 }
 
@@ -57,6 +64,7 @@ pub fn Stone.new(words: [Text]) -> Stone {
   }
 
   if has_rival(vocabulary, letters, words) { fail Flaw.two_divisions }
+  if first_offense(letters, words) is some(word) { fail Flaw.offensive(word) }
   Stone { letters, words, vocabulary }
 }
 

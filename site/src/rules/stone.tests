@@ -32,6 +32,19 @@ test "a stone that breaks a rule is refused" {
   expect Stone(["ka", "ka lu", "ka lu", "ka"]) fails Flaw.not_a_letter
 }
 
+test "a listed word of four letters is refused anywhere, and one of three only as a word" {
+  expect carved("ka turd kalu turd kalu ka") fails Flaw.offensive("turd")
+  expect carved("ka oturdo kalu oturdo kalu ka") fails Flaw.offensive("turd")
+  expect carved("ka kalu st u rdo kalu ka rdo u st") fails Flaw.offensive("turd")
+  expect carved("ka tit kalu tit kalu ka") fails Flaw.offensive("tit")
+  expect carved("ka titu kalu titu kalu ka").letters == "katitukalutitukaluka"
+  expect carved("ka ti tor kalu ti tor kalu ka").letters == "katitorkalutitorkaluka"
+}
+
+test "every listed word is one that a stone could spell" {
+  expect offensive_words.all(word => word.bytes.all(letter => letter is 'a'..='z'))
+}
+
 // These overlap so much that many rows of them have a second division.
 type Tangled = a | ab | ba | bab | bb
 

@@ -23,7 +23,7 @@ pub fn dig_up(number: Int) -> Relic {
   for _ in 0..most_attempts {
     verses = compose(word_count, edit rng)
 
-    // Now and then the words have a second division, and the next ones are tried.
+    // Now and then the words have a second division or are offensive, and the next ones are tried.
     return Relic(
       "Quarry Stone {number}",
       "A list of omens, in a language of its own.",

@@ -46,6 +46,8 @@ test spaced {
   9223372036854775806 => "ipin loip noliv norav loip liv poali piip norav al loip oli noliv piip al rail piip ipin liv pi rail oli pi poali"
 }
 
+expect spaced(562) == "seso oded nuho nuho tooso od od oded os os tooso seso"
+
 // Of the first 500 numbers, these had an offensive word on their stones in the first release.
 const recarved = [
   88, 121, 169, 174, 198, 215, 220, 241, 258, 271, 300, 311, 332, 335, 349, 365, 368, 395, 412, 415,
@@ -60,9 +62,7 @@ test "the rest of the first 500 stones stay as the first release had them" {
     == "1a265fd973a225197511951845e3a69433a416f957961607838d143b8dd5246e"
 }
 
-// 49 of these were refused at the first try, so they depend on what Stone refuses as well.
-test "the first 500 stones stay the same" {
-  stones = List.filled_by(500, at => spaced(8 + at)).join("\n")
-  expect codec.hex(sha256.sha256(stones))
-    == "853dd16b37249fc119f5050730950e87056d031c6e97ea48f5d35bc6d3a2f1a1"
+test "the stones that took their places stay the same" {
+  expect digest(recarved + [561, 1485, 2494])
+    == "74cf7a3720a4dc9cfb14c3a40c497058a565c10b7d59ca280f823c07f6e1912d"
 }
