@@ -17,9 +17,11 @@ pub fn open_doorstep_listing(words: [Str]) -> BrowserTab {
   tab
 }
 
-pub fn doorstep_shelf(notes: Notebook) -> Text {
-  `{"notebooks": {"torselamikunselamikunamiamitor": ` + json.encode(notes) + "}}"
+pub fn shelf_of(letters: Str, notes: Notebook) -> Text {
+  `{"notebooks": {"` + letters + `": ` + json.encode(notes) + "}}"
 }
+
+pub fn doorstep_shelf(notes: Notebook) -> Text { shelf_of("torselamikunselamikunamiamitor", notes) }
 
 // Where the page has drawn a letter's middle.
 pub fn position(tab: BrowserTab, at: Int) -> (F64, F64) {

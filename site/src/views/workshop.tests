@@ -1,5 +1,7 @@
-import test_tabs { BoundingBox, BrowserTab, css, open_blank_tab, wait }
-import ../playing { select }
+import test_tabs { BoundingBox, BrowserTab, css, open_blank_tab }
+import ../playing { select, shelf_of }
+import ../rules/notebook { Notebook }
+import ../stones/gallery
 
 with test_tabs
 
@@ -45,4 +47,58 @@ test "a long splice doesn't swell the bench, and he's asked about all of it" {
     "martumarheskadurmartumarhesenatukakakadurtukakashenenaurhebes"
       + "+marheskadurmartumarhesenatukakakadurtukakashenenaurhebeshkadururhe",
   ]
+}
+
+// Each thing that the bench can hold, at its longest. The keys are pressed on the stone.
+table Scene   | has_words: Bool | is_read: Bool | keys: Str {
+  greeting    | false           | false         | ""
+  pencil      | false           | false         | "p"
+  long_answer | false           | false         | "space down down down down down space a"
+  long_splice | false           | false         | "space down down down down space s space up up up space"
+  reading     | true            | false         | "space down down down down down space"
+  read        | true            | true          | ""
+}
+
+// Sets the scene on the King's Stele, which is the tallest stone of the gallery.
+fn Scene.set(self, tab: BrowserTab) {
+  relic = gallery.relics()[6]
+  words = relic.glosses().map(gloss => gloss.word)
+  var notes = Notebook { readings_shown: if @is_read { [words] } else { [] } }
+  if @has_words {
+    for word in words { notes.pencil.write(word) }
+  }
+
+  tab.store(:local, "shelf", shelf_of(relic.stone.letters, notes))
+  tab.visit("/?stone=7")
+  for key in @keys.words() { tab.press_in(css("#inscription"), key) }
+  tab.scroll_by(css(".bench"), 0.0, -2000.0)
+}
+
+test "on a phone the bench is in view with the stone, is small, and hides no letter for good" {
+  set_time_limit(180s)
+  (width, height) = each((844, 390), (390, 844), (667, 375), (360, 640))
+  tab = open_phone(width, height)
+  each(Scene.all).set(tab)
+  expect not tab.overflows_horizontally(css("html"))
+  var seen = Set<Int>(), last_top: F64? = none
+
+  // Scrolls down until the stone has gone, or the page ends.
+  loop {
+    (stone, bench) = (tab.bounding_box(css(".stone")), tab.bounding_box(css(".bench")))
+    if stone.y + stone.height <= 0.0 or stone.y == last_top { break }
+    expect is_within(bench, width, height) and bench.height <= F64(height) / 3.0
+    parts = tab.bounding_boxes(css(".bench :is(.remark, .rubbing, small, button, a)"))
+    for part in parts {
+      expect is_within(part, width, height) and parts.count(other => other.overlaps(part)) == 1
+    }
+
+    for at, letter in tab.bounding_boxes(css(".letter")) {
+      if is_within(letter, width, height) and not letter.overlaps(bench) { seen.add(at) }
+    }
+
+    last_top = stone.y
+    tab.scroll_by(css(".bench"), 0.0, 150.0)
+  }
+
+  expect seen.size == 104
 }
