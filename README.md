@@ -27,6 +27,10 @@ affair.
 
 "How to play", on the page, lists the keys. They aren't heard while the focus is in the top bar.
 
+On a phone, upright or on its side, the bench stays in view while the stone scrolls behind it, and
+covers at most a third of the window. It shows just the start of a long selection, but he's asked
+about all of it.
+
 Seven stones were written by hand. From `?stone=8` on, a quarry invents a language from the number,
 so a link gives a friend the same stone. Your notes are kept in your browser.
 
@@ -96,7 +100,8 @@ These are **only tested**:
   follow their words. Nothing checks the gallery's English beyond the first stone's.
 - Which spacing is chosen in a tie, the other notes beside listed words, and the laurels' two limits.
 - All that the page draws and does: selecting by mouse, touch and keys, the layout, saving, and links.
-  Generated games are compared with a plain model, both in the notebook and on the page.
+  Generated games are compared with a plain model, both in the notebook and on the page. The bench is
+  measured at 390 by 844 and 360 by 640, both ways up.
 
 ## Limits
 

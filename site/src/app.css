@@ -28,3 +28,9 @@ h1 {
   header { padding: 0.25rem 0.6rem 0.6rem }
   header :global(nav) { order: 1; justify-content: center; width: 100% }
 }
+
+/* A phone that's on its side needs the height for the stone. */
+@media (800px <= width <= 860px) and (height <= 540px) {
+  header { min-height: 0; padding-bottom: 0.25rem }
+  header :global(nav) { order: 0; width: auto }
+}

@@ -32,3 +32,18 @@
 
   .remark { font-size: 1rem }
 }
+
+/* On a phone that's on its side, the tray goes beside the rest, so that the bench can stay in reach. */
+@media (640px <= width <= 1000px) and (320px < height <= 540px) {
+  .bench {
+    position: sticky;
+    bottom: 0.4rem;
+    grid-template:
+      "portrait remark tray" "portrait commands tray"
+      / minmax(0, 5rem) minmax(21rem, 2fr) minmax(12rem, 1fr);
+    gap: 0.2rem 0.7rem;
+    padding: 0.4rem 0.6rem;
+  }
+
+  .remark { font-size: 1rem }
+}

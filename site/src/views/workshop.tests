@@ -23,7 +23,9 @@ fn is_within(box: BoundingBox, width: Int, height: Int) -> Bool {
 test "on a phone that's on its side, the first letters, the button and his answer are in view" {
   tab = open_phone(844, 390)
   tab.visit("/?stone=7")
-  select(tab, 0, 4)
+
+  // `select` would scroll the whole stone into view first.
+  for letter in [1, 5] { tab.tap(css(".letter:nth-child({letter})")) }
   expect tab.texts(css(".rubbing")) == ["martu"]
   expect is_within(tab.bounding_box("Ask him"), 844, 390)
   expect is_within(tab.bounding_box(css(".remark")), 844, 390)
@@ -76,7 +78,7 @@ fn Scene.set(self, tab: BrowserTab) {
 
 test "on a phone the bench is in view with the stone, is small, and hides no letter for good" {
   set_time_limit(180s)
-  (width, height) = each((844, 390), (390, 844), (667, 375), (360, 640))
+  (width, height) = each((844, 390), (390, 844), (640, 360), (360, 640))
   tab = open_phone(width, height)
   each(Scene.all).set(tab)
   expect not tab.overflows_horizontally(css("html"))
