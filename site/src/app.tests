@@ -16,6 +16,7 @@ test "an address that names no stone opens the doorstep" {
     each("/", "/?stone=0", "/?stone=-3", "/?stone=granite", "/?stone=9223372036854775807")
   )
   expect tab.texts(css(title)) == ["The Doorstep"] and tab.count(css(".letter")) == 30
+  expect tab.address() == "/?stone=1"
 }
 
 // The stones' own tests pin them as native code, and this runs the page's JavaScript.
@@ -88,6 +89,13 @@ test "a later visit takes up the stone that was last worked on" {
   expect tab.texts(css(title)) == ["The Well"]
   tab.click("The Quarry")
   expect tab.texts(css(title)) == ["Quarry Stone 9"]
+}
+
+test "the plain address opens the stone that was last played, and then names it" {
+  first = open_tab("/?stone=3")
+  ask(first, 0, 1)
+  second = open_tab("/")
+  expect second.texts(css(title)) == ["The Small Grave"] and second.address() == "/?stone=3"
 }
 
 test "on a phone the largest stone fits, and the bench is in reach" {
