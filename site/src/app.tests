@@ -98,6 +98,33 @@ test "the plain address opens the stone that was last played, and then names it"
   expect second.texts(css(title)) == ["The Small Grave"] and second.address() == "/?stone=3"
 }
 
+test "whatever address was opened, it's then a link to the stone, and Back takes one step" {
+  last_played = each(3, 12)
+  tab = open_tab("/?stone=2")
+  tab.store(:local, "shelf", "\{\"last_played\": {last_played}\}")
+  tab.visit(
+    each(
+      "/",
+      "/?stone",
+      "/?stone=0",
+      "/?stone=2.5",
+      "/?stone=99999999999999999999",
+      "/?from=mail#top",
+    )
+  )
+  expect tab.address() == "/?stone={last_played}"
+  friend = open_tab(tab.address(), browser: "friend")
+  expect friend.texts(css(title)) == tab.texts(css(title))
+  tab.back()
+  expect tab.address() == "/?stone=2" and tab.texts(css(title)) == ["The Well"]
+}
+
+test "play in another tab doesn't swap the stone that the plain address opened" {
+  (idle, busy) = (open_tab("/"), open_tab("/?stone=3"))
+  busy.click("Dig for a shard")
+  expect idle.texts(css(title)) == ["The Doorstep"]
+}
+
 test "on a phone the largest stone fits, and the bench is in reach" {
   tab = open_tab("/?stone=7")
   tab.resize(360, 700)
