@@ -32,15 +32,8 @@ covers at most a third of the window. It shows just the start of a long selectio
 about all of it.
 
 Seven stones were written by hand. From `?stone=8` on, a quarry invents a language from the number,
-so a link gives a friend the same stone. Your notes are kept in your browser.
-
-## Open questions
-
-The spec doesn't settle these.
-
-- **Should the plain address name its stone?** Today it opens the stone that was last played, and
-  stays plain, so a friend who's sent it gets another stone. Adding `?stone=` would mend that, but a
-  bookmark would then stay on one stone.
+so a link gives a friend the same stone. An address that names no stone opens the one that you last
+played, and then names it. Your notes are kept in your browser.
 
 ## The rules that it keeps
 

@@ -31,7 +31,7 @@ test "a link opens the stone that has its number" {
 test "notes that the first release saved still open beside their stones" {
   tab = open_tab("/")
   tab.store(:local, "shelf", first_release_shelf)
-  tab.reload()
+  tab.visit("/")
   expect tab.texts(css(title)) == ["Quarry Stone 9"]
   expect tab.texts(css(".result")) == ["Read in 18 questions."]
   tab.click("The Well")

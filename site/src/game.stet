@@ -31,10 +31,7 @@ pub data Exhibit { title: Text, look: Look, laurels: Int }
 
 live shelf = storage.slot("shelf", Shelf {})
 
-// This is read only once, so that play in another tab doesn't swap the stone in this one.
-var opening_number = @shelf.value.last_played
-
-pub live number = number_in_address() else @opening_number
+pub live number = number_in_address() else @shelf.value.last_played
 pub live is_in_quarry = @number > gallery.relics().size
 pub live quarry_number = @shelf.value.last_quarried else (gallery.relics().size + 1)
 live relic = if @is_in_quarry { quarry.dig_up(@number) } else { gallery.relics()[@number - 1] }
@@ -55,6 +52,14 @@ pub live cost = @notes.cost(@relic.stone)
 
 pub live exhibits = gallery.relics()
   .map(it => Exhibit { title: it.title, look: it.look, laurels: laurels_for(it.stone) })
+
+// Once the address names the stone, it can be sent to a friend, and play in another tab can't swap
+// the stone in this one.
+task name_the_stone {
+  run while number_in_address() is none
+
+  router.replace("?stone={@number}")
+}
 
 fn number_in_address() -> StoneNumber? { StoneNumber.of(try router.query("stone")?.to_int()) }
 
