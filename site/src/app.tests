@@ -68,6 +68,12 @@ test "reading a stone marks its link, and leads on to the next" {
   expect tab.is_visible("Come in, stranger.")
 }
 
+test "the quarry's last stone leads round to its first" {
+  tab = open_tab("/?stone=9223372036854775806")
+  tab.click("Try another")
+  expect tab.texts(css(title)) == ["Quarry Stone 8"] and tab.address() == "/?stone=8"
+}
+
 test "a selection and its answer stay behind with their stone" {
   tab = open_tab("/?stone=7")
   expect ask(tab, 0, 2) == "Yes."
