@@ -1,6 +1,8 @@
 import json
 import test_tabs { css, open_tab, wait }
-import ./playing { ask, doorstep_shelf, open_doorstep_listing, position, select, solve_doorstep }
+import ./playing {
+  ask, doorstep_shelf, open_doorstep_listing, position, select, shelf_of, solve_doorstep,
+}
 import ./rules/notebook { Notebook }
 import ./stones/gallery
 import ./stones/quarry
@@ -72,6 +74,22 @@ test "the quarry's last stone leads round to its first" {
   tab = open_tab("/?stone=9223372036854775806")
   tab.click("Try another")
   expect tab.texts(css(title)) == ["Quarry Stone 8"] and tab.address() == "/?stone=8"
+}
+
+test "every link that leads on opens the stone after this one" {
+  (number, next) = each(
+    (6, 7),
+    (7, 8),
+    (8, 9),
+    (9223372036854775805, 9223372036854775806),
+    (9223372036854775806, 8),
+  )
+  relic = gallery.relics().get(number - 1) else quarry.dig_up(number)
+  won = Notebook { readings_shown: [relic.glosses().map(gloss => gloss.word)] }
+  tab = open_tab("/?stone={number}")
+  tab.store(:local, "shelf", shelf_of(relic.stone.letters, won))
+  tab.click(if number < 8 { "Next stone" } else { each("Next stone", "Try another") })
+  expect tab.address() == "/?stone={next}"
 }
 
 test "a selection and its answer stay behind with their stone" {

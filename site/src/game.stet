@@ -32,6 +32,7 @@ pub data Exhibit { title: Text, look: Look, laurels: Int }
 live shelf = storage.slot("shelf", Shelf {})
 
 pub live number = number_in_address() else @shelf.value.last_played
+pub live next_number: StoneNumber = @number + 1
 pub live is_in_quarry = @number > gallery.relics().size
 pub live quarry_number = @shelf.value.last_quarried else (gallery.relics().size + 1)
 live relic = if @is_in_quarry { quarry.dig_up(@number) } else { gallery.relics()[@number - 1] }

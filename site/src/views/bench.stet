@@ -53,7 +53,7 @@ view Result() {
     <Laurels count={game.allowance.laurels(game.cost)}/>
     <small>"Read in {game.cost.with_noun("question", "questions")}."</small>
   </p>
-  <a class="button primary next" href="?stone={game.number + 1}">
+  <a class="button primary next" href="?stone={game.next_number}">
     "Next stone"<Icon name={icons.arrow_right}/>
   </a>
 }

@@ -30,7 +30,7 @@ pub view Workshop() {
         <h2 id="stone-title" tabindex="-1">{game.title}</h2>
         <p>
           "{game.caption} "
-          if game.is_in_quarry { <a href="?stone={game.number + 1}">"Try another"</a> }
+          if game.is_in_quarry { <a href="?stone={game.next_number}">"Try another"</a> }
         </p>
       </hgroup>
       <Inscription selection={edit @selection}/>
