@@ -32,8 +32,8 @@ covers at most a third of the window. It shows just the start of a long selectio
 about all of it.
 
 Seven stones were written by hand. From `?stone=8` on, a quarry invents a language from the number,
-so a link gives a friend the same stone. An address that names no stone opens the one that you last
-played, and then names it. Your notes are kept in your browser.
+so a link gives a friend the same stone. Its last stone leads round to stone 8. An address that names
+no stone opens the one that you last played, and then names it. Your notes are kept in your browser.
 
 ## The rules that it keeps
 

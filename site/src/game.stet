@@ -17,6 +17,8 @@ import ./stones/relic { Look, Relic }
 // link to the next stone from overflowing.
 type StoneNumber = Int where 1 <= it < Int.max_value()
 
+const first_quarry_number: StoneNumber = gallery.relics().size + 1
+
 // Notebooks are filed under their stones' letters, so none can be opened beside the wrong stone.
 data Shelf {
   notebooks: Map<Text, Notebook> = Map(),
@@ -32,9 +34,9 @@ pub data Exhibit { title: Text, look: Look, laurels: Int }
 live shelf = storage.slot("shelf", Shelf {})
 
 pub live number = number_in_address() else @shelf.value.last_played
-pub live next_number: StoneNumber = @number + 1
+pub live next_number: StoneNumber = StoneNumber.of(@number + 1) else first_quarry_number
 pub live is_in_quarry = @number > gallery.relics().size
-pub live quarry_number = @shelf.value.last_quarried else (gallery.relics().size + 1)
+pub live quarry_number = @shelf.value.last_quarried else first_quarry_number
 live relic = if @is_in_quarry { quarry.dig_up(@number) } else { gallery.relics()[@number - 1] }
 pub live title = @relic.title
 pub live caption = @relic.caption
