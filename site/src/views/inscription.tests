@@ -76,6 +76,13 @@ test "a shortcut works when nothing has the focus, but not behind the rules" {
   expect tab.attribute("Pencil", "aria-pressed") == "true"
 }
 
+test "S leaves the pencil in hand while Splice is disabled" {
+  tab = open_tab("/?stone=9223372036854775806")
+  tab.click("Try another")
+  for key in ["p", "s"] { tab.press(key) }
+  expect tab.is_disabled("Splice") and tab.attribute("Pencil", "aria-pressed") == "true"
+}
+
 test "lifting a stray finger doesn't end a drag" {
   tab = open_tab("/")
   tab.finger_down(css("#inscription"), 500.0, 280.0)
