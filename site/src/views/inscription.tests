@@ -1,4 +1,5 @@
-import test_tabs { css, open_tab }
+import test_tabs { BrowserTab, css, open_tab }
+import ../commands { Command }
 import ../playing { ask, covered, point_at, position, select }
 
 with test_tabs
@@ -81,6 +82,32 @@ test "S leaves the pencil in hand while Splice is disabled" {
   tab.click("Try another")
   for key in ["p", "s"] { tab.press(key) }
   expect tab.is_disabled("Splice") and tab.attribute("Pencil", "aria-pressed") == "true"
+}
+
+// All that a player can have in hand, with TOR on their list.
+table Hand     | keys: Str {
+  nothing      | ""
+  pencil       | "p"
+  one_tap      | "space"
+  new_word     | "shift+right"
+  listed_word  | "shift+right shift+right"
+  half_splice  | "space s"
+  splice       | "space s right space"
+  asked_splice | "space s right space a"
+}
+
+fn Hand.take_up(self, tab: BrowserTab) {
+  tab.click("Dig for a shard")
+  for key in @keys.words() { tab.press_in(css("#inscription"), key) }
+}
+
+test "a key does just what its button does, and nothing while that's disabled" {
+  (hand, command) = (each(Hand.all), each(Command.all))
+  (keyed, clicked) = (open_tab("/"), open_tab("/", browser: "mouse"))
+  for tab in [keyed, clicked] { hand.take_up(tab) }
+  keyed.press(command.shortcut)
+  if clicked.is_enabled(command.label) { clicked.click(command.label) }
+  expect keyed.texts(css("main")) == clicked.texts(css("main"))
 }
 
 test "lifting a stray finger doesn't end a drag" {
