@@ -25,7 +25,8 @@ If you've listed them all already, it bears one out at the same price, since a f
 you that none is missing. Starting over wipes the count with the notes, so the laurels are your own
 affair.
 
-"How to play", on the page, lists the keys. They aren't heard while the focus is in the top bar.
+"How to play", on the page, lists the keys. A disabled button's key does nothing, and none is heard
+while the focus is in the top bar.
 
 On a phone, upright or on its side, the bench stays in view while the stone scrolls behind it, and
 covers at most a third of the window. It shows just the start of a long selection, but he's asked

@@ -182,6 +182,7 @@ test "whatever is written, marked or reloaded, the page shows each true answer o
       :mark(syllable) => {
         tab.press("p")
         press_space_at(tab, 3 * syllable + 1)
+        tab.press("p")
       }
       :reload => tab.reload()
     }

@@ -20,7 +20,8 @@ pub view Workshop() {
 
   fn run_shortcut(event: KeyEvent) {
     if game.is_solved { return }
-    command = @listener.press(event, commands.keyed) else return
+    enabled = commands.keyed.filter(it => it.id.applies_to(@selection))
+    command = @listener.press(event, enabled) else return
     @selection = command.run(@selection)
   }
 
