@@ -1,17 +1,22 @@
-import json
-import test_tabs { css, open_tab, wait }
+import json { Json }
+import test_tabs { BrowserTab, css, open_tab, wait }
 import ./playing {
   ask, doorstep_shelf, open_doorstep_listing, position, select, shelf_of, solve_doorstep,
 }
 import ./rules/notebook { Notebook }
+import ./rules/question { Question, Stretch }
+import ./rules/stone { Stone }
 import ./stones/gallery
 import ./stones/quarry
+import ./stones/relic { Relic }
 
 with test_tabs
 
 const title = "hgroup h2"
 const first_release_shelf: Str = embed "samples/first_shelf.json"
 const unscreened_shelf: Str = embed "samples/unscreened_shelf.json"
+
+fn relic_at(number: Int) -> Relic { gallery.relics().get(number - 1) else quarry.dig_up(number) }
 
 test "an address that names no stone opens the doorstep" {
   tab = open_tab(
@@ -24,7 +29,7 @@ test "an address that names no stone opens the doorstep" {
 // The stones' own tests pin them as native code, and this runs the page's JavaScript.
 test "a link opens the stone that has its number" {
   number = each(1, 7, 8, 12, 13, 9223372036854775806)
-  relic = gallery.relics().get(number - 1) else quarry.dig_up(number)
+  relic = relic_at(number)
   tab = open_tab("/?stone={number}")
   expect tab.name_of(css("#inscription")) == "The inscription: {relic.stone.letters}"
   expect tab.texts(css("#word-count")) == ["0 listed · he knows {relic.stone.vocabulary_size()}"]
@@ -84,7 +89,7 @@ test "every link that leads on opens the stone after this one" {
     (9223372036854775805, 9223372036854775806),
     (9223372036854775806, 8),
   )
-  relic = gallery.relics().get(number - 1) else quarry.dig_up(number)
+  relic = relic_at(number)
   won = Notebook { readings_shown: [relic.glosses().map(gloss => gloss.word)] }
   tab = open_tab("/?stone={number}")
   tab.store(:local, "shelf", shelf_of(relic.stone.letters, won))
@@ -201,7 +206,7 @@ test "a tab that slept through the reading of a stone can't add to its count" {
   expect asleep.texts(css(".result")) == ["Read in 0 questions."]
 }
 
-table LateMove | keys: Str               | button: Str {
+table PageMove | keys: Str               | button: Str {
   ask          | "shift+right a"         | ""
   splice       | "space s right space a" | ""
   write        | "shift+right w"         | ""
@@ -211,18 +216,83 @@ table LateMove | keys: Str               | button: Str {
   show         | ""                      | "Show him your reading"
 }
 
+fn PageMove.make_in(self, tab: BrowserTab) {
+  for key in @keys.words() { tab.press_in(css("#inscription"), key) }
+  if @button != "" { tab.click(@button) }
+}
+
 test "no move changes the notes of a stone that's been read, whatever its tab had drawn" {
-  move = each(LateMove.all)
+  move = each(PageMove.all)
   var won = Notebook { readings_shown: [gallery.relics()[0].glosses().map(gloss => gloss.word)] }
 
   // The second word is laid in place of two real ones, so this list is a wrong reading.
   for word in ["tor", "selamikun", "selami", "kun", "ami"] { won.pencil.write(word) }
   tab = open_doorstep_listing(won.pencil.words())
   tab.store(:local, "shelf", doorstep_shelf(won), is_heard: false)
-  for key in move.keys.words() { tab.press_in(css("#inscription"), key) }
-  if move.button != "" { tab.click(move.button) }
+  move.make_in(tab)
   expect tab.texts(css(".result")) == ["Read in 0 questions."]
   expect tab.stored(:local, "shelf")?.contains(json.encode(won)) == true
+}
+
+test "a question stays with its stone while others are played" {
+  tab = open_tab("/")
+  for number in [1, 8, 9] {
+    tab.visit("/?stone={number}")
+    ask(tab, 0, 2)
+  }
+
+  for (number, answer) in [(1, "tor yes"), (8, "umu no"), (9, "ozo yes")] {
+    tab.visit("/?stone={number}")
+    expect tab.texts(css("#cost")) == ["1 question"] and tab.texts(css(".answer")) == [answer]
+  }
+}
+
+data Save { notebooks: Map<Text, Notebook>, last_quarried: Int? = none }
+Save is Json
+
+fn about(from: Size, to: Size) -> Question { Question { first: Stretch { from, to } } }
+
+// There's a note of every kind, and every move can be made.
+fn full_notebook(relic: Relic) -> Notebook {
+  var notes = Notebook { questions: [about(4, 9)], readings_shown: [[relic.stone.letters]] }
+  _ = notes.dig(relic.stone)
+  for gloss in relic.glosses() { notes.pencil.write(gloss.word) }
+  notes.pencil.write("tor")
+  notes.pencil.toggle_mark(5)
+  notes
+}
+
+fn PageMove.make_on(self, edit notes: Notebook, stone: Stone) {
+  match self {
+    :ask => _ = notes.ask(stone, about(0, 2))
+    :splice => _ = notes.ask(stone, Question { ..about(0, 1), second: about(1, 2).first })
+    :write => notes.pencil.write(stone.letters[..2])
+    :mark => notes.pencil.toggle_mark(1)
+    :erase => notes.pencil.erase("tor")
+    :dig => _ = notes.dig(stone)
+    :show => _ = notes.show_reading(stone)
+  }
+}
+
+test "a move or a fresh start changes just what it should, of all that's saved for every stone" {
+  set_time_limit(120s)
+  notebooks =
+    Map.of([1, 2, 8, 9].map(relic_at), relic => (relic.stone.letters, full_notebook(relic)))
+  var save = Save { notebooks, last_quarried: each(none, some(8), some(9)) }
+  number = each(1, 9)
+  stone = relic_at(number).stone
+  tab = open_tab("/?stone={number}")
+  tab.store(:local, "shelf", json.encode(save))
+  edit notes = save.notebooks.get_or_insert(stone.letters, Notebook {})
+  if PageMove.all.get(each(0..=PageMove.all.size)) is some(move) {
+    move.make_in(tab)
+    move.make_on(edit notes, stone)
+  } else {
+    for button in ["Start this stone over", "Start over"] { tab.click(button) }
+    notes = Notebook {}
+  }
+
+  expect json.decode<Save>(tab.stored(:local, "shelf") else "").notebooks == save.notebooks
 }
 
 test "a damaged save leaves the page playable" {
