@@ -70,20 +70,25 @@ These are **proved**, for calls that return, of site/src/rules and stones/relic.
 - **The count.** New letters cost one question, a new wrong reading one, and a new shard three.
   Repeats and the right reading are free. A count earns three laurels up to one limit, two up to
   another and otherwise one, so a lower count never earns fewer.
+- **Saved notes.** A move or a fresh start on one stone leaves the notes on every other as they were.
+  A move loses no question, reading or shard, and no word or mark but the one that it rubs out. On a
+  stone that's been read, it changes no notes.
 
 Those proofs stop at the rules: no claim says that the page passes them the right values, or draws
 what they return. Two things about the page are **checked as it's built**:
 
 - Only game.stet may fetch a stone, and only the notebook may question one (package.stet). That
   covers functions, so it wouldn't stop a stone from being shared as a public constant.
-- Starting over is proved to follow a yes in a dialog, by Stet's experimental model of pages. No
-  claim says that nothing else wipes a notebook.
+- Starting over is proved to follow a yes in a dialog, by Stet's experimental model of pages. It and
+  the moves are all that can change a notebook on the shelf, but no claim stops game.stet from
+  replacing the whole shelf.
 
 These are **only tested**:
 
 - That the page hands a stone to no view until it's been read, and draws real words like false ones.
 - That what he says after a reading is his verdict, since showing one puts down the selection.
-- That no move changes a read stone's notes, even from a tab that missed the win.
+- That each button makes its own move, on the stone in play, and that the rest of the save is kept.
+  It's made on the newest saved notes, even in a tab that missed a win.
 - That the stones stay the same, since links and saved notebooks depend on them. The gallery, the
   quarry's first 500 and its last are pinned, as are notes that the first release saved. A number
   whose stone spelled a listed word in that release has another now, with an empty notebook.
@@ -104,6 +109,8 @@ These are **only tested**:
   across two, and a splice can spell anything. The list is fixed, since changing it changes stones.
 - The words are hidden from the player, but not from someone who reads the page's code. Saved notes
   are trusted too, so someone who edits them can forge a shard or a score.
+- Notes are filed under a stone's letters, so two numbers that gave the same letters would share a
+  notebook. No two below 200,000 do.
 - A save that was damaged from outside isn't mended. A repeated word or question is listed twice,
   and the question counts twice. One unreadable notebook opens all of them empty, without a word,
   though the browser keeps the old text.
@@ -112,11 +119,11 @@ These are **only tested**:
 
 | In site/src | |
 |-|-|
-| rules/ | Divisions, stones, questions and the notebook, with no vars or views. Start at division.stet. The secret's proof is secrecy.stet |
+| rules/ | Divisions, stones, questions, the notebook and the shelf that's saved, with no vars or views. Start at division.stet. The secret's proof is secrecy.stet |
 | stones/ | The seven poems (spoilers), and the quarry |
 | drawing/ | The alphabet, the rock, the stonecutter, and where each letter sits |
 | views/ | The inscription, the bench and the notebook |
-| game.stet, commands.stet | The stone in play and what the views may know of it, what's saved, and what the buttons do |
+| game.stet, commands.stet | The stone in play and what the views may know of it, saving, and what the buttons do |
 
 It uses Stet's look, icons, dialog, toasts, tooltips and shortcuts. It leaves out tabs, since each
 stone has an address and so is a link; list_keys, which moves along one axis, where the stone has
