@@ -89,6 +89,7 @@ These are **only tested**:
 - That what he says after a reading is his verdict, since showing one puts down the selection.
 - That each button makes its own move, on the stone in play, and that the rest of the save is kept.
   It's made on the newest saved notes, even in a tab that missed a win.
+- That a read stone's link shows the laurels that its result shows.
 - That the stones stay the same, since links and saved notebooks depend on them. The gallery, the
   quarry's first 500 and its last are pinned, as are notes that the first release saved. A number
   whose stone spelled a listed word in that release has another now, with an empty notebook.
