@@ -28,9 +28,9 @@ affair.
 "How to play", on the page, lists the keys. A disabled button's key does nothing, and none is heard
 while the focus is in the top bar.
 
-On a phone, upright or on its side, the bench stays in view while the stone scrolls behind it, and
-covers at most a third of the window. It shows just the start of a long selection, but he's asked
-about all of it.
+On a phone of 360 by 640 or more, upright or on its side, the bench stays in view while the stone
+scrolls behind it, and covers at most a third of the window. It shows just the start of a long
+selection, but he's asked about all of it.
 
 Seven stones were written by hand. From `?stone=8` on, a quarry invents a language from the number,
 so a link gives a friend the same stone. Its last stone leads round to stone 8. An address that names
