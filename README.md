@@ -18,6 +18,7 @@ been tried only in Chromium.
    **Splice** holds that stretch, so that you can join a second one to it.
 2. **Ask him.** A yes may mean one word or several. Asking about the same letters again is free.
 3. **Write down** a word, and spaces shoulder in around it. The **pencil** marks a gap, as a note.
+   **Clear** puts down the selection or the pencil.
 4. When your words cover the stone, **show him your reading**. A wrong one costs a question.
 
 Fewer questions earn more laurels. If you're stuck, a shard gives one real word for three questions.
@@ -35,6 +36,25 @@ selection, but he's asked about all of it.
 Seven stones were written by hand. From `?stone=8` on, a quarry invents a language from the number,
 so a link gives a friend the same stone. Its last stone leads round to stone 8. An address that names
 no stone opens the one that you last played, and then names it. Your notes are kept in your browser.
+
+## What the notebook works out
+
+Letters are **sure** if he said yes to them, or they're a shard's word, even an erased one. A splice
+counts as its joined letters. A no **rules out** some letters if, were they sure too, the refused
+letters would divide wholly into sure ones. Where several answers could be named, the earliest is.
+All of this is free, changes no price, and disappears once the stone is read.
+
+- **A selection** that he hasn't been asked about "must be yes" if it divides into sure letters, shown
+  with the longest first part that works, and so on. Otherwise it "must be no" if it's ruled out.
+- **A listed word** is "ruled out by" a no, or else "more than one word" if it divides into two or
+  more sure parts. Only "found on a shard" and "he said no" rank above those notes.
+- **An answer** is flagged if your whole list would have given the other: "your words divide this" on
+  a no, and "not in your words yet" on a yes.
+- **A reading** that's ready to show "can't be right" if the words that it uses would have given a
+  different answer, leave out a shard, include one that's used only once, or aren't as many as he
+  knows. The first of those is named. A reading that he has refused gets no warning.
+
+The bench has one such line. It's the selection's if that has one, and otherwise the reading's.
 
 ## The rules that it keeps
 
@@ -105,6 +125,9 @@ These are **only tested**:
 
 ## Limits
 
+- The notebook infers only what's listed above. It doesn't chain its conclusions, take a sure part
+  away from a yes, learn from a refused reading, or search for vocabularies that fit. So a selection
+  with no line may still be settled, and a reading with no warning may still be wrong.
 - The list of English slurs and obscenities, in rules/offensive.stet, is the limit of the screening.
   A stone may still spell a word that isn't on it, or a listed one of three letters inside a word or
   across two, and a splice can spell anything. The list is fixed, since changing it changes stones.
