@@ -15,11 +15,13 @@ pub const keyed: List<shortcuts.Command<Command>> =
   Command.all.map(id => shortcuts.Command { id, label: id.label, keys: id.shortcut })
 
 pub fn Command.applies_to(self, selection: Selection) -> Bool {
+  has_letters = selection.held is not none or selection.stretch is not none
   match self {
     :ask => selection.question() is not none
     :write => new_word(selection) is not none
     :pencil => true
-    :splice | :clear => selection.held is not none or selection.stretch is not none
+    :splice => has_letters
+    :clear => has_letters or selection.is_penciling()
   }
 }
 

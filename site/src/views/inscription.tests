@@ -84,6 +84,16 @@ test "S leaves the pencil in hand while Splice is disabled" {
   expect tab.is_disabled("Splice") and tab.attribute("Pencil", "aria-pressed") == "true"
 }
 
+test "Clear and Escape put the pencil down" {
+  tab = open_tab("/")
+  tab.press("p")
+  expect tab.is_enabled("Clear")
+  tab.press("s")
+  expect tab.attribute("Pencil", "aria-pressed") == "true"
+  if each(true, false) { tab.press("escape") } else { tab.click("Clear") }
+  expect tab.attribute("Pencil", "aria-pressed") == "false" and tab.is_disabled("Clear")
+}
+
 // All that a player can have in hand, with TOR on their list.
 table Hand     | keys: Str {
   nothing      | ""
