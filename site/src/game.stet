@@ -4,6 +4,7 @@
 import router
 import storage
 import ./rules/evidence { Evidence }
+import ./rules/findings { Findings }
 import ./rules/laurels { Allowance }
 import ./rules/question { Question }
 import ./rules/shelf { Move, Shelf, StoneNumber }
@@ -32,6 +33,7 @@ pub live vocabulary_size = @relic.stone.vocabulary_size()
 pub live notes = @saved.value.notebook_for(@relic.stone)
 pub live pieces = @notes.pieces(@relic.stone)
 pub live answers = @notes.answers(@relic.stone)
+pub live findings = Findings(@notes, @relic.stone)
 pub live stage = @notes.stage(@relic.stone)
 pub live is_solved = @stage == :solved
 pub live solved_relic: Relic? = if @is_solved { @relic } else { none }

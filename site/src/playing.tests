@@ -60,6 +60,16 @@ pub fn ask(tab: BrowserTab, first: Int, last: Int) -> ignorable Text {
   tab.texts(css(".remark strong")).join("")
 }
 
+pub fn splice(tab: BrowserTab, first: (Int, Int), second: (Int, Int)) {
+  select(tab, first.0, first.1)
+  tab.click("Splice")
+  select(tab, second.0, second.1)
+}
+
+// The notebook's line on the bench, which is empty if it has nothing to say. The page's styles put
+// the invented letters in capitals.
+pub fn bench_line(tab: BrowserTab) -> Text { tab.texts(css(".reasoning")).join("") }
+
 pub fn write(tab: BrowserTab, first: Int, last: Int) {
   select(tab, first, last)
   tab.click("Write it down")

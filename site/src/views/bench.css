@@ -9,7 +9,8 @@
   background: var(--wood);
 }
 
-.remark { grid-area: remark; align-content: center; min-height: 2.25rem; margin: 0; font-size: 1.15rem; font-style: italic; line-height: 1.2 }
+.said { grid-area: remark; align-content: center; min-height: 2.25rem }
+.remark { margin: 0; font-size: 1.15rem; font-style: italic; line-height: 1.2 }
 .remark strong { font-size: 1.5em; font-style: normal; line-height: 0.9 }
 .is-nodding { color: #a6dd8e }
 .is-refusing { color: #ff9c85 }

@@ -5,6 +5,7 @@ import ../game
 import ../rules/notebook { Stage }
 import ../rules/selection { Selection }
 import ./controls { Controls }
+import ./reasoning { Reasoning }
 import ./score { Laurels }
 
 table Remark | mood: Mood | opening: Str      | rest: Str {
@@ -38,12 +39,15 @@ pub view Bench(edit selection: Selection) {
 
   <section class="bench" aria-label="The stonecutter's bench">
     <Stonecutter mood={@remark.mood}/>
-    <p class="remark" role="status">
-      if @remark.opening != "" {
-        <strong class="is-{@remark.mood.name}">"{@remark.opening} "</strong>
-      }
-      {@remark.rest}
-    </p>
+    <div class="said">
+      <p class="remark" role="status">
+        if @remark.opening != "" {
+          <strong class="is-{@remark.mood.name}">"{@remark.opening} "</strong>
+        }
+        {@remark.rest}
+      </p>
+      <Reasoning selection={@selection}/>
+    </div>
     if game.is_solved { <Result/> } else { <Controls selection={edit @selection}/> }
   </section>
 }

@@ -1,5 +1,5 @@
 import test_tabs { BoundingBox, BrowserTab, css, open_blank_tab }
-import ../playing { select, shelf_of }
+import ../playing { ask, bench_line, select, shelf_of, splice }
 import ../rules/notebook { Notebook }
 import ../stones/gallery
 
@@ -49,6 +49,21 @@ test "a long splice doesn't swell the bench, and he's asked about all of it" {
     "martumarheskadurmartumarhesenatukakakadurtukakashenenaurhebes"
       + "+marheskadurmartumarhesenatukakakadurtukakashenenaurhebeshkadururhe",
   ]
+}
+
+test "on a phone a long line is in view with the buttons, and the bench stays small" {
+  (width, height) = each((360, 640), (640, 360))
+  tab = open_phone(width, height)
+  tab.visit("/?stone=7")
+  expect ask(tab, 0, 57) == "Yes."
+  splice(tab, (0, 57), (0, 57))
+  expect bench_line(tab).starts_with("Must be yes:")
+  for part in tab.bounding_boxes(css(".reasoning, .commands button")) {
+    expect is_within(part, width, height)
+  }
+
+  expect tab.bounding_box(css(".bench")).height <= F64(height) / 3.0
+  expect not tab.overflows_horizontally(css("html"))
 }
 
 // Each thing that the bench can hold, at its longest. The keys are pressed on the stone.

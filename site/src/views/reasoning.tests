@@ -1,0 +1,66 @@
+import test_tabs { BrowserTab, css, open_tab, role }
+import ../playing { ask, bench_line, select, solve_doorstep, splice }
+
+with test_tabs
+
+fn cost(tab: BrowserTab) -> Text { tab.texts(css("#cost")).join("") }
+
+test "a selection of sure letters must be yes, and can still be asked about at the usual price" {
+  tab = open_tab("/")
+  ask(tab, 0, 2)
+  ask(tab, 9, 11)
+  splice(tab, (9, 11), (0, 2))
+  expect bench_line(tab) == "Must be yes: kun · tor."
+  expect tab.texts(css(".remark")) == ["Those? Ask, if you want to know."]
+  expect tab.is_visible(role(:img, "The stonecutter, waiting")) and cost(tab) == "2 questions"
+  tab.click("Ask him")
+  expect tab.texts(css(".remark strong")) == ["Yes."]
+  expect bench_line(tab) == "" and cost(tab) == "3 questions"
+
+  select(tab, 21, 23)
+  expect bench_line(tab) == ""
+  tab.click("Ask him")
+  ask(tab, 18, 23)
+  select(tab, 18, 26)
+  expect bench_line(tab) == "Must be yes: kunami · ami."
+}
+
+test "an erased shard is still sure, and a splice counts as its joined letters" {
+  tab = open_tab("/")
+  tab.click("Dig for a shard")
+  tab.click("Erase tor")
+  splice(tab, (0, 2), (3, 5))
+  tab.click("Ask him")
+  select(tab, 3, 5)
+  expect bench_line(tab) == "Must be no: he refused torsel."
+  select(tab, 0, 2)
+  expect bench_line(tab) == "Must be yes: tor." and cost(tab) == "4 questions"
+}
+
+test "the line comes into a status that's there already, so that a screen reader hears it" {
+  tab = open_tab("/")
+  tab.click("Dig for a shard")
+  expect tab.attribute(css(".reasoning"), "role") == "status" and bench_line(tab) == ""
+  tab.click("Select tor")
+  expect tab.texts(css(".reasoning[role=status]")) == ["Must be yes: tor."]
+}
+
+test "the line goes once the stone is read, even if another tab reads it" {
+  (tab, other) = (open_tab("/"), open_tab("/"))
+  ask(tab, 21, 23)
+  select(tab, 21, 26)
+  expect bench_line(tab) == "Must be yes: ami · ami."
+  solve_doorstep(other)
+  expect bench_line(tab) == ""
+}
+
+test "in a wide window, the stone stays where it is as the line comes" {
+  tab = open_tab("/?stone={each(1, 7)}")
+  (width, height) = each((1024, 768), (1280, 800), (1920, 1080))
+  tab.resize(width, height)
+  tab.click("Dig for a shard")
+  select(tab, 0, 3)
+  before = tab.bounding_box(css(".stone"))
+  select(tab, 0, 2)
+  expect bench_line(tab).starts_with("Must be yes:") and tab.bounding_box(css(".stone")) == before
+}
