@@ -1,18 +1,36 @@
 // What the player's own findings say about a listed word. None of it tells them anything that they
 // couldn't work out from the rules and the answers that they've paid for.
 import ./division { divides }
+import ./findings { Findings }
 import ./notebook { Notebook }
 import ./reading { Piece }
 import ./stone { Stone }
 
-pub table Evidence | is_against: Bool | note: Str {
-  on_shard         | false            | "found on a shard"
-  refused          | true             | "he said no"
-  compound         | true             | "made of your other words"
-  unused           | true             | "crowded out by other words"
-  used_once        | true             | "real words appear twice"
-  accepted         | false            | "he said yes"
-  unasked          | false            | "not asked"
+// A word gets the first of these that applies.
+pub type Evidence =
+  | on_shard
+  | refused
+  | ruled_out(by: Text)
+  | several_words
+  | compound
+  | unused
+  | used_once
+  | accepted
+  | unasked
+
+pub fn Evidence.is_against(self) -> Bool { self is not (:on_shard | :accepted | :unasked) }
+
+// The letters that rule a word out go after its note.
+pub table note_for(evidence: Evidence) -> Str {
+  :on_shard      => "found on a shard"
+  :refused       => "he said no"
+  :ruled_out(_)  => "ruled out by "
+  :several_words => "more than one word"
+  :compound      => "made of your other words"
+  :unused        => "crowded out by other words"
+  :used_once     => "real words appear twice"
+  :accepted      => "he said yes"
+  :unasked       => "not asked"
 }
 
 pub fn uses_of(word: Str, pieces: [Piece]) -> Int {
@@ -31,8 +49,11 @@ pub fn evidence_on(word: Str, pieces: [Piece], notes: Notebook, stone: Stone) ->
   if notes.shards.any(shard => shard == word) { return :on_shard }
   answer = notes.recall(stone, word)
   if answer == false { return :refused }
+  findings = Findings(notes, stone)
+  if findings.ruling_out(word) is some(refused) { return :ruled_out(refused) }
 
   // If a real word divided into others, the inscription would have a second division.
+  if findings.is_several_words(word) { return :several_words }
   if divides(notes.pencil.words().filter(other => other != word), word) { return :compound }
   match uses_of(word, pieces) {
     0 => :unused

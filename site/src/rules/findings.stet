@@ -25,6 +25,11 @@ pub fn Findings.ruling_out(self, letters: Str) -> Text? {
     .map(answer => answer.letters)
 }
 
+// Whether the letters divide into two or more sure parts.
+pub fn Findings.is_several_words(self, letters: Str) -> Bool {
+  letters != "" and divides(@sure().filter(part => part != letters), letters)
+}
+
 pub type Forecast = yes(parts: List<Text>) | no(refused: Text)
 
 // What he's bound to say about letters that he hasn't been asked about, if that's settled.

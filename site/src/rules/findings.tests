@@ -102,3 +102,16 @@ test "a forecast agrees with a plain model, and with what he goes on to say" (st
     if forecast is some(settled) { expect (settled is :yes(_)) == doorstep.says_yes(letters) }
   }
 }
+
+test "a word is ruled out, or is several, just when a plain model says so" (steps: List<Step>) {
+  findings = Findings(notes_after(steps), doorstep)
+  sure = plain_sure(findings)
+  for word in short_runs() {
+    expect findings.ruling_out(word) == plain_ruling_out(findings, word)
+    expect findings.is_several_words(word) == sure.any(
+      first => word.strip_prefix(first) is some(rest)
+        and rest != ""
+        and cut_into(sure, rest) is not none
+    )
+  }
+}

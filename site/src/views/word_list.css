@@ -13,6 +13,8 @@ li {
 .uses, em { color: var(--faded-ink); font-size: 0.88rem }
 em { flex: 1; line-height: 1.05; text-align: right }
 em.against { color: #a3260e }
+em:has(.ancient) { min-width: 35% }
+em .ancient { font-size: 0.9em; font-style: normal; letter-spacing: 0.05em }
 button { flex: none }
 .word { flex: initial; white-space: normal; text-align: left }
 .word:hover span { text-decoration: underline }

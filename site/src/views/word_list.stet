@@ -2,7 +2,7 @@ import icons { Icon }
 import widgets/toasts
 import ../drawing/pigments { pigment_color }
 import ../game
-import ../rules/evidence { uses_of }
+import ../rules/evidence { note_for, uses_of }
 import ../rules/notebook { shard_cost }
 import ../rules/pencil { Entry }
 import ../rules/question { Question, Stretch }
@@ -58,7 +58,10 @@ view WordRow(entry: Entry, on.choose: Question) {
       <span class="ancient" style.color={pigment_color(entry.pigment)}>{entry.word}</span>
     </button>
     <span class="uses">" ×{uses_of(entry.word, game.pieces)} "</span>
-    <em class.against={@found.is_against}>{@found.note}</em>
+    <em class.against={@found.is_against()}>
+      {note_for(@found)}
+      if @found is :ruled_out(refused) { <span class="ancient">{refused}</span> }
+    </em>
     <button
       class="ghost icon small"
       aria-label="Erase {entry.word}"

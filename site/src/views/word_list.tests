@@ -1,5 +1,5 @@
 import test_tabs { css, open_tab, wait }
-import ../playing { ask, open_doorstep_listing, select, spacing, write }
+import ../playing { ask, open_doorstep_listing, select, spacing, splice, write }
 
 with test_tabs
 
@@ -40,6 +40,37 @@ test "each word shows how often it's used, and what's known for or against it" {
     "rs ×0 crowded out by other words",
     "kunami ×1 real words appear twice",
   ]
+}
+
+test "a word is ruled out by the earliest no that can, until he refuses the word itself" {
+  tab = open_doorstep_listing(["sel"])
+  for (first, last) in [(9, 14), (0, 5), (0, 2)] { ask(tab, first, last) }
+  expect tab.texts(css("#words .against")) == ["ruled out by torsel"]
+  ask(tab, 9, 11)
+  expect tab.texts(css("#words .against")) == ["ruled out by kunsel"]
+  tab.reload()
+  expect tab.texts(css("#words .against")) == ["ruled out by kunsel"]
+  ask(tab, 3, 5)
+  expect tab.texts(css("#words .against")) == ["he said no"]
+}
+
+test "a word of sure parts is more than one word, though he said yes, or its parts are listed" {
+  tab = open_tab("/")
+  for (first, last) in [(9, 11), (21, 23), (18, 23)] { ask(tab, first, last) }
+  tab.click("Write it down")
+  expect tab.texts(css("#words .against")) == ["more than one word"]
+  for (first, last) in [(9, 11), (21, 23)] { write(tab, first, last) }
+  expect tab.texts(css("#words li"))[0] == "kunami ×1 more than one word"
+}
+
+test "a word that's ruled out by a long splice doesn't burst the notebook" {
+  tab = open_doorstep_listing(["torselamikunselamikunamiamito"])
+  tab.resize(each(360, 1280), 800)
+  splice(tab, (0, 28), (0, 28))
+  tab.click("Ask him")
+  expect tab.has_text(css("#words .against"), "ruled out by torselamikun")
+  expect not tab.overflows_horizontally(css(".notebook"))
+  expect not tab.overflows_horizontally(css("html"))
 }
 
 test "writing a word down asks nothing, and doesn't change his answer" {
