@@ -70,6 +70,9 @@ pub fn splice(tab: BrowserTab, first: (Int, Int), second: (Int, Int)) {
 // the invented letters in capitals.
 pub fn bench_line(tab: BrowserTab) -> Text { tab.texts(css(".reasoning")).join("") }
 
+// Each answer that's flagged, with its flag.
+pub fn flagged(tab: BrowserTab) -> List<Text> { tab.texts(css(".answers li:has(.flag)")) }
+
 pub fn write(tab: BrowserTab, first: Int, last: Int) {
   select(tab, first, last)
   tab.click("Write it down")

@@ -1,7 +1,7 @@
 // All that a player has done with one stone. It holds no answers and no score. Those are worked out
 // from the stone each time, so that they can't go stale.
 import json { Json }
-import ./division { has_division }
+import ./division { divides, has_division }
 import ./pencil { Pencil }
 import ./question { Question }
 import ./reading { Piece, count_loose, is_laying, space_out }
@@ -26,6 +26,13 @@ pub spec fn Answer.is_true_of(self, stone: Stone) -> Bool {
   @question.fits(stone.letters)
     and @question.spells(stone.letters, @letters)
     and @is_yes == stone.can_divide(@letters)
+}
+
+// Whether he'd have given the other answer, if these were his words.
+pub fn Answer.conflicts_with(self, words: [Text]) -> Bool {
+  claim result == (@is_yes != has_division(words, @letters))
+
+  @is_yes != divides(words, @letters)
 }
 
 pub spec fn Notebook.has_asked(self, stone: Stone, letters: Str) -> Bool {

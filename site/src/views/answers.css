@@ -3,6 +3,7 @@ li { margin: 0 }
 
 .answer {
   display: block;
+  width: 100%;
   padding: 0.15rem 0.5rem;
   border-radius: 0.3rem;
   background: #9c2f1a18;
@@ -13,3 +14,6 @@ li { margin: 0 }
 
 .answer.is-yes { background: #3f7a2626; color: #27561a }
 .answer:hover { box-shadow: 0 0 0 1px currentColor }
+
+.flag { display: block; padding-inline: 0.5rem; color: #a3260e; font-size: 0.8rem; font-weight: 700; line-height: 1.3 }
+.flag.is-quiet { color: var(--faded-ink); font-style: italic; font-weight: 400 }

@@ -13,7 +13,10 @@ pub view Answers(on.choose: Question) {
     }
     <ol>
       for answer in game.answers.reversed() key answer.letters {
-        <li><AnswerButton answer={answer} on.choose={on.choose(answer.question)}/></li>
+        <li>
+          <AnswerButton answer={answer} on.choose={on.choose(answer.question)}/>
+          <Flag answer={answer}/>
+        </li>
       }
     </ol>
     <OtherCosts/>
@@ -44,6 +47,15 @@ view AnswerButton(answer: Answer, on.choose) {
       if answer.is_yes { " yes" } else { " no" }
     </em>
   </button>
+}
+
+// A yes that the list can't account for yet is usual, so its flag is the quieter one.
+view Flag(answer: Answer) {
+  if not game.is_solved and answer.conflicts_with(game.notes.pencil.words()) {
+    <small class="flag" class.is-quiet={answer.is_yes}>
+      if answer.is_yes { "not in your words yet" } else { "your words divide this" }
+    </small>
+  }
 }
 
 fn with_seam(answer: Answer) -> Text {

@@ -1,5 +1,5 @@
 import test_tabs { BoundingBox, BrowserTab, css, open_blank_tab }
-import ../playing { ask, bench_line, select, shelf_of, splice }
+import ../playing { ask, bench_line, flagged, select, shelf_of, splice }
 import ../rules/notebook { Notebook }
 import ../stones/gallery
 
@@ -63,7 +63,7 @@ test "on a phone a long line is in view with the buttons, and the bench stays sm
   }
 
   expect tab.bounding_box(css(".bench")).height <= F64(height) / 3.0
-  expect not tab.overflows_horizontally(css("html"))
+  expect flagged(tab).size == 1 and not tab.overflows_horizontally(css("html"))
 }
 
 // Each thing that the bench can hold, at its longest. The keys are pressed on the stone.
