@@ -4,7 +4,7 @@
 import router
 import storage
 import ./rules/evidence { Evidence }
-import ./rules/findings { Findings }
+import ./rules/findings { Findings, Objection }
 import ./rules/laurels { Allowance }
 import ./rules/question { Question }
 import ./rules/shelf { Move, Shelf, StoneNumber }
@@ -40,6 +40,13 @@ pub live solved_relic: Relic? = if @is_solved { @relic } else { none }
 pub live allowance = Allowance(@vocabulary_size)
 pub live wrong_readings = @notes.wrong_readings(@relic.stone)
 pub live cost = @notes.cost(@relic.stone)
+
+// Only a reading that he could be shown gets a warning.
+pub live objection: Objection? = if @stage == :ready {
+  @findings.objection_to(@pieces.map(piece => piece.text), @vocabulary_size)
+} else {
+  none
+}
 
 pub live exhibits = gallery.relics()
   .map(it => Exhibit { title: it.title, look: it.look, laurels: laurels_for(it.stone) })

@@ -3,7 +3,7 @@
 import ./division { divides }
 import ./notebook { Answer, Notebook }
 import ./reading { space_out }
-import ./stone { Stone }
+import ./stone { Stone, distinct }
 
 // The answers and the shards are each in the order that they came.
 pub data Findings { answers: List<Answer>, shards: List<Text> }
@@ -38,4 +38,26 @@ pub fn Findings.forecast(self, letters: Str) -> Forecast? {
   pieces = space_out(@sure(), letters)
   if pieces.all(piece => piece.is_word) { return :yes(pieces.map(piece => piece.text)) }
   :no(try @ruling_out(letters))
+}
+
+// A reading gets the first of these that applies.
+pub type Objection =
+  | conflict(Answer)
+  | left_out(shard: Text)
+  | used_once(word: Text)
+  | miscount(used: Int)
+
+// Why a reading can't be right. It's a row of words that covers the stone.
+pub fn Findings.objection_to(self, reading: [Text], vocabulary_size: Int) -> Objection? {
+  words = distinct(reading)
+  if @answers.first_where(answer => answer.conflicts_with(words)) is some(answer) {
+    return :conflict(answer)
+  }
+
+  if @shards.first_where(shard => not reading.has(shard)) is some(shard) { return :left_out(shard) }
+  if reading.first_where(word => reading.count(other => other == word) == 1) is some(word) {
+    return :used_once(word)
+  }
+
+  if words.size != vocabulary_size { :miscount(words.size) } else { none }
 }

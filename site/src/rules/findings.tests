@@ -115,3 +115,40 @@ test "a word is ruled out, or is several, just when a plain model says so" (step
     )
   }
 }
+
+fn plain_objection(findings: Findings, reading: [Text]) -> Objection? {
+  for answer in findings.answers {
+    if answer.is_yes == (cut_into(reading, answer.letters) is none) { return :conflict(answer) }
+  }
+
+  for shard in findings.shards {
+    if not reading.has(shard) { return :left_out(shard) }
+  }
+
+  for word in reading {
+    if reading.find(word) == reading.find_last(word) { return :used_once(word) }
+  }
+
+  used = Set.of(reading).size
+  if used == 4 { none } else { :miscount(used) }
+}
+
+const readings: List<Text> = [
+  "tor selami kun selami kun ami ami tor",
+  "tor sel amikun sel amikun ami ami tor",
+  "tor sel ami kun sel ami kun ami ami tor",
+  "tor selamikun selamikun ami ami tor",
+  "torselami kun selami kun amiami tor",
+  "tor se l ami kun se l ami kun ami ami tor",
+  "torselamikunselamikunamiamitor",
+]
+
+test "a warning agrees with a plain model, and the true reading gets none" (steps: List<Step>) {
+  findings = Findings(notes_after(steps), doorstep)
+  for spaced in readings {
+    reading: List<Text> = spaced.words().list().map(word => "{word}")
+    objection = findings.objection_to(reading, 4)
+    expect objection == plain_objection(findings, reading)
+    if doorstep.reads_as(reading) { expect objection is none }
+  }
+}

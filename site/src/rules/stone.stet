@@ -78,7 +78,7 @@ fn without_spaces(words: [Text]) -> Text {
   letters
 }
 
-fn distinct(words: [Text]) -> List<Text> {
+pub fn distinct(words: [Text]) -> List<Text> {
   claim every word in words { result.has(word) }
   claim every word in result { words.has(word) }
   claim result.all_distinct(word => word)

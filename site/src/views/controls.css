@@ -32,3 +32,9 @@
   .tray button { padding-inline: 0.5rem; font-size: 0.95rem }
   .tray small { font-size: 0.85rem }
 }
+
+/* On an upright phone, the notebook's line takes the room that the button's own row would need. */
+@media (width < 640px) {
+  :global(.said:has(.reasoning:not(:empty))) + .tray:has(button) { flex-wrap: nowrap }
+  .tray button { flex: none }
+}

@@ -11,9 +11,12 @@
 /* The bench lies over the stone here, so long letters are cut short. */
 @media (width <= 1000px) {
   .reasoning { display: -webkit-box; -webkit-box-orient: vertical; -webkit-line-clamp: 2; overflow: hidden; font-size: 0.85rem; line-height: 1.2 }
-  .ancient { word-break: break-all }
+
+  /* The words after these letters have to stay in view. */
+  .midway { display: inline-block; max-width: 7rem; overflow: clip; text-overflow: ellipsis; white-space: nowrap }
 }
 
 @media (width <= 1000px) and (height <= 540px) {
   .reasoning { -webkit-line-clamp: 1 }
+  .ancient { word-break: break-all }
 }

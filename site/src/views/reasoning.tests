@@ -1,5 +1,7 @@
 import test_tabs { BrowserTab, css, open_tab, role }
-import ../playing { ask, bench_line, select, solve_doorstep, splice }
+import ../playing {
+  ask, bench_line, flagged, open_doorstep_listing, select, solve_doorstep, splice, write,
+}
 
 with test_tabs
 
@@ -35,6 +37,37 @@ test "an erased shard is still sure, and a splice counts as its joined letters" 
   expect bench_line(tab) == "Must be no: he refused torsel."
   select(tab, 0, 2)
   expect bench_line(tab) == "Must be yes: tor." and cost(tab) == "4 questions"
+}
+
+test "only the words that a reading uses count against it, but the whole list flags an answer" {
+  tab = open_doorstep_listing(["tor", "sel", "ami", "kun"])
+  expect tab.is_visible("Show him your reading") and bench_line(tab) == ""
+  ask(tab, 0, 5)
+  tab.click("Clear")
+  expect bench_line(tab) == "Can't be right: he said no to torsel."
+  write(tab, 3, 8)
+  expect bench_line(tab) == "" and flagged(tab) == ["torsel no your words divide this"]
+  tab.click("Show him your reading")
+  expect tab.texts(css(".result")) == ["Read in 1 question."] and flagged(tab) == []
+}
+
+test "a reading gets its first warning, after the selection's line, and can still be shown" {
+  tab = open_doorstep_listing(["tor", "selamikun", "amiami"])
+  expect bench_line(tab) == "Can't be right: it uses amiami only once."
+  tab.click("Erase amiami")
+  expect bench_line(tab) == ""
+  write(tab, 21, 23)
+  expect bench_line(tab) == "Can't be right: he knows 4 words, not 3."
+  tab.click("Dig for a shard")
+  expect bench_line(tab) == "Can't be right: it leaves out selami."
+  ask(tab, 9, 11)
+  expect bench_line(tab) == "Can't be right: he said yes to kun."
+  expect tab.texts(css("#words li"))[1] == "selamikun ×2 more than one word"
+  select(tab, 3, 11)
+  expect bench_line(tab) == "Must be yes: selami · kun."
+  tab.click("Show him your reading")
+  expect tab.has_text(css(".remark"), "No. That isn't where the spaces go.")
+  expect bench_line(tab) == "" and cost(tab) == "5 questions"
 }
 
 test "the line comes into a status that's there already, so that a screen reader hears it" {

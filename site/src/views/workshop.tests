@@ -67,22 +67,29 @@ test "on a phone a long line is in view with the buttons, and the bench stays sm
 }
 
 // Each thing that the bench can hold, at its longest. The keys are pressed on the stone.
-table Scene   | has_words: Bool | is_read: Bool | keys: Str {
-  greeting    | false           | false         | ""
-  pencil      | false           | false         | "p"
-  long_answer | false           | false         | "space down down down down down space a"
-  long_splice | false           | false         | "space down down down down space s space up up up space"
-  reading     | true            | false         | "space down down down down down space"
-  read        | true            | true          | ""
+table Scene   | listed: Listed | is_read: Bool | keys: Str {
+  greeting    | :nothing       | false         | ""
+  pencil      | :nothing       | false         | "p"
+  long_answer | :nothing       | false         | "space down down down down down space a"
+  long_splice | :nothing       | false         | "space down down down down space s space up up up space"
+  reading     | :real          | false         | "space down down down down down space"
+  warning     | :whole         | false         | "space down down down down down space"
+  warned_no   | :whole         | false         | "space down down down down down space a"
+  read        | :real          | true          | ""
 }
+
+// With the whole inscription as its one word, a reading gets the longest warning.
+type Listed = nothing | real | whole
 
 // Sets the scene on the King's Stele, which is the tallest stone of the gallery.
 fn Scene.set(self, tab: BrowserTab) {
   relic = gallery.relics()[6]
   words = relic.glosses().map(gloss => gloss.word)
   var notes = Notebook { readings_shown: if @is_read { [words] } else { [] } }
-  if @has_words {
-    for word in words { notes.pencil.write(word) }
+  match @listed {
+    :nothing => {}
+    :real => for word in words { notes.pencil.write(word) }
+    :whole => notes.pencil.write(relic.stone.letters)
   }
 
   tab.store(:local, "shelf", shelf_of(relic.stone.letters, notes))
@@ -104,7 +111,9 @@ test "on a phone the bench is in view with the stone, is small, and hides no let
     (stone, bench) = (tab.bounding_box(css(".stone")), tab.bounding_box(css(".bench")))
     if stone.y + stone.height <= 0.0 or stone.y == last_top { break }
     expect is_within(bench, width, height) and bench.height <= F64(height) / 3.0
-    parts = tab.bounding_boxes(css(".bench :is(.remark, .rubbing, small, button, a)"))
+    parts = tab.bounding_boxes(
+      css(".bench :is(.remark, .reasoning:not(:empty), .rubbing, small, button, a)")
+    )
     for part in parts {
       expect is_within(part, width, height) and parts.count(other => other.overlaps(part)) == 1
     }
