@@ -15,22 +15,19 @@ pub spec fn has_division(vocabulary: [Text], letters: [u8]) -> Bool {
 pub fn divides(vocabulary: [Text], letters: [u8]) -> Bool {
   claim result == has_division(vocabulary, letters)
 
-  // Taking the longest word first can lead to a dead end, so this works back from the last letter.
-  var divides_from = List.filled(letters.size + 1, true)
-  proof some_word_leads(vocabulary, letters[letters.size..])
-  for at in reverse 0..letters.size {
-    invariant every later in at + 1..=letters.size {
-      divides_from[later] == has_division(vocabulary, letters[later..])
+  // Taking the longest word first can lead to a dead end, so this marks every place that a row of
+  // words can reach. Most places are never reached, and no word is tried at those.
+  var is_reached = List.filled(letters.size + 1, false)
+  is_reached[0] = true
+  for at in 0..letters.size {
+    if not is_reached[at] { continue }
+    rest = letters[at..]
+    for word in vocabulary {
+      if rest.starts_with(word) { is_reached[at + word.size] = true }
     }
-
-    // The letters from here divide just when some word leads them, and the rest divides.
-    proof some_word_leads(vocabulary, letters[at..])
-    divides_from[at] = vocabulary.any(
-      word => word != "" and letters[at..].starts_with(word) and divides_from[at + word.size]
-    )
   }
 
-  divides_from[0]
+  is_reached[letters.size]
 }
 
 pub spec fn is_sole_division(vocabulary: [Text], letters: [u8], words: [Text]) -> Bool {

@@ -1,7 +1,11 @@
 import test_tabs { BrowserTab, css, open_tab, role }
 import ../playing {
-  ask, bench_line, flagged, open_doorstep_listing, select, solve_doorstep, splice, write,
+  ask, bench_line, flagged, open_doorstep_listing, point_at, select, shelf_of, solve_doorstep,
+  splice, write,
 }
+import ../rules/notebook { Notebook }
+import ../rules/question { Question, Stretch }
+import ../stones/gallery
 
 with test_tabs
 
@@ -68,6 +72,30 @@ test "a reading gets its first warning, after the selection's line, and can stil
   tab.click("Show him your reading")
   expect tab.has_text(css(".remark"), "No. That isn't where the spaces go.")
   expect bench_line(tab) == "" and cost(tab) == "5 questions"
+}
+
+test "the line follows a drag, from 200 saved questions on the King's Stele" {
+  stone = gallery.relics()[6].stone
+  var notes = Notebook {}
+
+  // These are every stretch that begins at the first letter or the second, up to 100 letters long.
+  for from in 0..2 {
+    for size in 1..=100 {
+      notes.questions.push(Question { first: Stretch { from, to: from + size } })
+    }
+  }
+
+  tab = open_tab("/?stone=7")
+  tab.store(:local, "shelf", shelf_of(stone.letters, notes))
+  expect cost(tab) == "200 questions"
+  point_at(tab, 3)
+  tab.pointer_down()
+  point_at(tab, 4)
+  expect bench_line(tab) == "Must be no: he refused martu."
+  point_at(tab, 7)
+  expect bench_line(tab) == ""
+  point_at(tab, 8)
+  expect bench_line(tab) == "Must be no: he refused martumarh."
 }
 
 test "the line comes into a status that's there already, so that a screen reader hears it" {
