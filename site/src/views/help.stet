@@ -49,6 +49,10 @@ view Rules() {
     <li>"Some short word also hides inside a longer one, as ANT does in PLANT."</li>
     <li>"Nothing that you write or pencil ever changes his answers."</li>
   </ul>
+  <h3>"Your notebook reasons, for free"</h3>
+  <p>
+    "From his answers and your shards, it tells you when a selection must be yes or no, when a word is ruled out or is more than one, and when a reading can't be right. It also flags answers that don't fit your words. It's never wrong, but it doesn't see everything: a reading with no warning may still be wrong."
+  </p>
   <h3>"Why splice?"</h3>
   <p>
     "A splice joins any two stretches, so it can try two guesses for the price of one. Or swap a stretch's halves: if he takes BEDROCK but not ROCK+BED, those aren't two words."

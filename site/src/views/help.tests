@@ -19,3 +19,10 @@ test "the rules say the same at every width" {
   tab.resize(each(320, 640, 800, 1000), 600)
   expect tab.texts(css("dialog")) == in_full
 }
+
+test "the rules say that the notebook reasons, and that it may miss a wrong reading" {
+  tab = open_tab("/")
+  tab.click("How to play")
+  expect tab.is_visible("Your notebook reasons, for free")
+  expect tab.has_text(css("dialog"), "a reading with no warning may still be wrong.")
+}
