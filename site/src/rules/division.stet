@@ -20,13 +20,25 @@ pub fn divides(vocabulary: [Text], letters: [u8]) -> Bool {
   var is_reached = List.filled(letters.size + 1, false)
   is_reached[0] = true
   for at in 0..letters.size {
+    // The letters divide just when the rest of them do, from some place that's still to be tried.
+    invariant has_division(vocabulary, letters) == leads_on(vocabulary, letters, is_reached, at)
+
     if not is_reached[at] { continue }
     rest = letters[at..]
-    for word in vocabulary {
+    spec before = is_reached
+    proof some_word_leads(vocabulary, rest)
+    for tried, word in vocabulary {
+      invariant every place in 0..=letters.size {
+        is_reached[place] == (before[place] or any earlier in vocabulary[..tried] {
+          rest.starts_with(earlier) and place == at + earlier.size
+        })
+      }
+
       if rest.starts_with(word) { is_reached[at + word.size] = true }
     }
   }
 
+  proof some_word_leads(vocabulary, letters[letters.size..])
   is_reached[letters.size]
 }
 

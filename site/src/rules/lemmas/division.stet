@@ -5,6 +5,13 @@ spec fn can_lead(vocabulary: [Text], letters: [u8], word: Text) -> Bool {
   word != "" and letters.starts_with(word) and has_division(vocabulary, letters[word.size..])
 }
 
+// Whether the rest of the letters have a division, from some marked place at `start` or later.
+spec fn leads_on(vocabulary: [Text], letters: [u8], is_marked: [Bool], start: Int) -> Bool {
+  start >= 0 and is_marked.size == letters.size + 1 and any place in start..=letters.size {
+    is_marked[place] and has_division(vocabulary, letters[place..])
+  }
+}
+
 // Shows the prover a division, so that it knows there is one.
 proof fn exhibit(vocabulary: [Text], letters: [u8], words: [Text]) {
   require is_division(vocabulary, letters, words) and letters.size <= Size.max_items()
