@@ -29,9 +29,10 @@ pub fn divides(vocabulary: [Text], letters: [u8]) -> Bool {
     proof some_word_leads(vocabulary, rest)
     for tried, word in vocabulary {
       invariant every place in 0..=letters.size {
-        is_reached[place] == (before[place] or any earlier in vocabulary[..tried] {
-          rest.starts_with(earlier) and place == at + earlier.size
-        })
+        is_reached[place]
+          == (before[place] or any earlier in vocabulary[..tried] {
+            rest.starts_with(earlier) and place == at + earlier.size
+          })
       }
 
       if rest.starts_with(word) { is_reached[at + word.size] = true }

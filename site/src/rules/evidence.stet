@@ -46,6 +46,15 @@ pub fn evidence_on(word: Str, pieces: [Piece], notes: Notebook, stone: Stone) ->
     (result == :refused) == (notes.has_asked(stone, word) and not stone.can_divide(word))
   }
 
+  // What the notebook has worked out comes next, and is never hidden by a lesser note.
+  claim if result is not (:on_shard | :refused) {
+    match Findings(notes, stone).ruling_out(word) {
+      some(refused) => result == :ruled_out(refused)
+      none => result is not :ruled_out(_)
+        and (result == :several_words) == Findings(notes, stone).is_several_words(word)
+    }
+  }
+
   if notes.shards.any(shard => shard == word) { return :on_shard }
   answer = notes.recall(stone, word)
   if answer == false { return :refused }

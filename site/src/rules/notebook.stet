@@ -93,6 +93,11 @@ pub fn Notebook.recall(self, stone: Stone, letters: Str) -> Bool? {
   @answers(stone).first_where(answer => answer.letters == letters).map(answer => answer.is_yes)
 }
 
+// Only a save that was edited from outside can break this.
+pub spec fn Notebook.has_real_shards(self, stone: Stone) -> Bool {
+  every shard in @shards { stone.knows(shard) }
+}
+
 // A hint: finds a potsherd with a real word on it, and lists that. If no word is missing, the shard
 // bears out a listed one, since a dig that found nothing would give that away unpaid.
 pub fn Notebook.dig(edit self, stone: Stone) -> Text? {

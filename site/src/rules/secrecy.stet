@@ -1,6 +1,7 @@
 // An unread stone keeps its secret. Swap it for any other that fits what the player knows, and all
 // that the page is told stays the same. So none of that can help them to tell the two apart.
 import ./evidence { evidence_on }
+import ./findings { Findings }
 import ./notebook { Notebook }
 import ./stone { Stone, has_no_more_words }
 
@@ -20,6 +21,7 @@ pub proof fn keeps_its_secret(one: Stone, other: Stone, notes: Notebook, word: S
   claim notes.pieces(one) == notes.pieces(other)
   claim notes.answers(one) == notes.answers(other)
   claim notes.recall(one, word) == notes.recall(other, word)
+  claim Findings(notes, one) == Findings(notes, other)
   claim notes.stage(one) == notes.stage(other)
   claim notes.wrong_readings(one) == notes.wrong_readings(other)
   claim notes.cost(one) == notes.cost(other)

@@ -37,6 +37,7 @@ pub fn Shelf.play(edit self, stone: Stone, move: Move) {
   spec before = (old self).notebook_for(stone)
   claim @differs_only_at(stone, old self)
   claim keeps_notes(before, @notebook_for(stone), move)
+  claim if before.has_real_shards(stone) { @notebook_for(stone).has_real_shards(stone) }
   claim if before.is_solved(stone) { @notebook_for(stone) == before }
 
   edit notes = @notebooks.get_or_insert(stone.letters, Notebook {})

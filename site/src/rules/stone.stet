@@ -149,3 +149,48 @@ pub fn Stone.word_missing_from(self, list: [Text]) -> Text? {
 pub spec fn Stone.has_vocabulary(self, list: [Text]) -> Bool {
   (every word in list { @vocabulary.has(word) }) and every word in @vocabulary { list.has(word) }
 }
+
+// He takes whatever divides into letters that he takes.
+pub proof fn takes_the_whole(stone: Stone, parts: [Text], letters: Str) {
+  require every part in parts { stone.can_divide(part) }
+  claim if has_division(parts, letters) { stone.can_divide(letters) }
+
+  division.divides_further(stone.vocabulary, parts, letters)
+}
+
+pub proof fn takes_its_words(stone: Stone) {
+  claim every word: Text {
+    if stone.knows(word) { stone.can_divide(word) }
+  }
+
+  prove every word in stone.vocabulary { stone.can_divide(word) } by {
+    prove is_division(stone.vocabulary, word, [word])
+  }
+}
+
+pub proof fn is_one_word(stone: Stone, word: Text, known: [Text]) {
+  require stone.knows(word) and every part in known { stone.can_divide(part) }
+  claim every parts: [Text] {
+    if is_division(known, word, parts) { parts.size < 2 }
+  }
+
+  prove stone.words.has(word)
+
+  if stone.words.find(word) is some(at) {
+    prove every parts: [Text] {
+      if is_division(known, word, parts) { parts.size < 2 }
+    } by {
+      division.no_word_has_parts(stone.vocabulary, stone.letters, stone.words, at, known, parts)
+    }
+  }
+}
+
+// The true reading uses all of his words and no others, each at least twice.
+pub proof fn uses_his_words(stone: Stone, reading: [Text]) {
+  require stone.divides_into(reading)
+  claim stone.has_vocabulary(reading)
+  claim every word in reading { reading.count(other => other == word) >= 2 }
+  claim every letters: Text { has_division(reading, letters) == stone.can_divide(letters) }
+
+  prove reading == stone.words
+}

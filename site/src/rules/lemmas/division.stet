@@ -117,3 +117,103 @@ proof fn is_the_sole_one(vocabulary: [Text], letters: [u8], words: [Text], other
 
   no_more_words_than_letters(other)
 }
+
+// Two runs of letters that each divide still do when they're joined.
+proof fn divides_joined(vocabulary: [Text], first: [u8], second: [u8]) {
+  require has_division(vocabulary, first) and has_division(vocabulary, second)
+  require first.size + second.size <= Size.max_items()
+  claim has_division(vocabulary, first + second)
+
+  prove every front: [Text] {
+    every back: [Text] {
+      if is_division(vocabulary, first, front) and is_division(vocabulary, second, back) {
+        has_division(vocabulary, first + second)
+      }
+    }
+  } by {
+    exhibit(vocabulary, first + second, front + back)
+  }
+}
+
+// Letters that divide into parts, each of which divides into words, divide into those words.
+pub proof fn divides_further(vocabulary: [Text], parts: [Text], letters: [u8]) {
+  require every part in parts { has_division(vocabulary, part) }
+  require letters.size <= Size.max_items()
+  claim if has_division(parts, letters) { has_division(vocabulary, letters) }
+
+  some_word_leads(parts, letters)
+  some_word_leads(vocabulary, letters)
+  if parts.first_where(part => can_lead(parts, letters, part)) is some(first) {
+    divides_further(vocabulary, parts, letters[first.size..])
+    divides_joined(vocabulary, first, letters[first.size..])
+  }
+}
+
+// Letters divide into two or more words just when they divide into words other than themselves.
+pub proof fn several_are_others(vocabulary: [Text], others: [Text], letters: Str) {
+  require others == vocabulary.filter(word => word != letters)
+  claim (letters != "" and has_division(others, letters))
+    == any words: [Text] { words.size >= 2 and is_division(vocabulary, letters, words) }
+
+  prove every words: [Text] {
+    if words.size >= 2 and is_division(vocabulary, letters, words) {
+      letters != "" and is_division(others, letters, words)
+    }
+  } by {
+    each_is_shorter(words)
+  }
+}
+
+proof fn each_is_shorter(words: [Text]) {
+  require words.size >= 2 and every word in words { word != "" }
+  claim every word in words { word.size < run_together(words).size }
+
+  no_more_words_than_letters(words[..words.size - 1])
+}
+
+// If a word of the only division could be cut in two, that would make a second.
+pub proof fn no_word_splits(
+  vocabulary: [Text],
+  letters: [u8],
+  words: [Text],
+  at: Int,
+  parts: [Text],
+) {
+  require is_sole_division(vocabulary, letters, words) and letters.size <= Size.max_items()
+  require 0 <= at < words.size and is_division(vocabulary, words[at], parts)
+  claim parts.size == 1
+
+  prove words == words[..at] + [words[at]] + words[at + 1..]
+
+  is_the_sole_one(vocabulary, letters, words, words[..at] + parts + words[at + 1..])
+}
+
+// Nor can it be cut into two or more parts that each divide.
+pub proof fn no_word_has_parts(
+  vocabulary: [Text],
+  letters: [u8],
+  words: [Text],
+  at: Int,
+  known: [Text],
+  parts: [Text],
+) {
+  require is_sole_division(vocabulary, letters, words) and letters.size <= Size.max_items()
+  require 0 <= at < words.size and is_division(known, words[at], parts)
+  require every part in known { has_division(vocabulary, part) }
+  claim parts.size < 2
+
+  if parts.size < 2 { return }
+  word = words[at].bytes
+  drop_first(known, word, parts)
+  rest = word[parts[0].size..]
+  exhibit(known, rest, parts[1..])
+  divides_further(vocabulary, known, rest)
+  prove has_division(vocabulary, parts[0]) and has_division(vocabulary, rest) and rest.size > 0
+  prove every front: [Text] {
+    every back: [Text] {
+      if is_division(vocabulary, parts[0], front) and is_division(vocabulary, rest, back) { false }
+    }
+  } by {
+    no_word_splits(vocabulary, letters, words, at, front + back)
+  }
+}
