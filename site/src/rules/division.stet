@@ -39,7 +39,6 @@ pub fn divides(vocabulary: [Text], letters: [u8]) -> Bool {
     }
   }
 
-  proof some_word_leads(vocabulary, letters[letters.size..])
   is_reached[letters.size]
 }
 

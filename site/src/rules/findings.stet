@@ -9,6 +9,8 @@ import ./stone { Stone, distinct }
 pub data Findings { answers: List<Answer>, shards: List<Text> }
 
 pub fn Findings.new(notes: Notebook, stone: Stone) -> Findings {
+  claim result.answers == notes.answers(stone) and result.shards == notes.shards
+
   Findings { answers: notes.answers(stone), shards: notes.shards }
 }
 

@@ -33,7 +33,6 @@ pub proof fn no_real_word_is_doubted(stone: Stone, notes: Notebook, word: Text, 
   if Findings(notes, stone) returns findings {
     if findings.sure() returns sure {
       no_yes_is_ruled_out(stone, findings, sure, word)
-      prove if findings.ruling_out(word) returns refused { refused is none }
       is_one_word(stone, word, sure)
     }
   }

@@ -168,13 +168,12 @@ pub proof fn takes_its_words(stone: Stone) {
   }
 }
 
+// No real word divides into two or more parts that he takes.
 pub proof fn is_one_word(stone: Stone, word: Text, known: [Text]) {
   require stone.knows(word) and every part in known { stone.can_divide(part) }
   claim every parts: [Text] {
     if is_division(known, word, parts) { parts.size < 2 }
   }
-
-  prove stone.words.has(word)
 
   if stone.words.find(word) is some(at) {
     prove every parts: [Text] {
@@ -191,6 +190,4 @@ pub proof fn uses_his_words(stone: Stone, reading: [Text]) {
   claim stone.has_vocabulary(reading)
   claim every word in reading { reading.count(other => other == word) >= 2 }
   claim every letters: Text { has_division(reading, letters) == stone.can_divide(letters) }
-
-  prove reading == stone.words
 }

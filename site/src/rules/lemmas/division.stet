@@ -142,7 +142,6 @@ pub proof fn divides_further(vocabulary: [Text], parts: [Text], letters: [u8]) {
   claim if has_division(parts, letters) { has_division(vocabulary, letters) }
 
   some_word_leads(parts, letters)
-  some_word_leads(vocabulary, letters)
   if parts.first_where(part => can_lead(parts, letters, part)) is some(first) {
     divides_further(vocabulary, parts, letters[first.size..])
     divides_joined(vocabulary, first, letters[first.size..])
@@ -167,8 +166,6 @@ pub proof fn several_are_others(vocabulary: [Text], others: [Text], letters: Str
 proof fn each_is_shorter(words: [Text]) {
   require words.size >= 2 and every word in words { word != "" }
   claim every word in words { word.size < run_together(words).size }
-
-  no_more_words_than_letters(words[..words.size - 1])
 }
 
 // If a word of the only division could be cut in two, that would make a second.
@@ -182,8 +179,6 @@ pub proof fn no_word_splits(
   require is_sole_division(vocabulary, letters, words) and letters.size <= Size.max_items()
   require 0 <= at < words.size and is_division(vocabulary, words[at], parts)
   claim parts.size == 1
-
-  prove words == words[..at] + [words[at]] + words[at + 1..]
 
   is_the_sole_one(vocabulary, letters, words, words[..at] + parts + words[at + 1..])
 }
@@ -206,9 +201,9 @@ pub proof fn no_word_has_parts(
   word = words[at].bytes
   drop_first(known, word, parts)
   rest = word[parts[0].size..]
-  exhibit(known, rest, parts[1..])
+
+  // The first part divides, and so does the rest, so together they'd cut the word in two.
   divides_further(vocabulary, known, rest)
-  prove has_division(vocabulary, parts[0]) and has_division(vocabulary, rest) and rest.size > 0
   prove every front: [Text] {
     every back: [Text] {
       if is_division(vocabulary, parts[0], front) and is_division(vocabulary, rest, back) { false }
