@@ -31,7 +31,7 @@ while the focus is in the top bar.
 
 On a phone of 360 by 640 or more, upright or on its side, the bench stays in view while the stone
 scrolls behind it, and covers at most a third of the window. It shows just the start of a long
-selection, but he's asked about all of it.
+selection, but he's asked about all of it. Long letters in the notebook's line are cut short too.
 
 Seven stones were written by hand. From `?stone=8` on, a quarry invents a language from the number,
 so a link gives a friend the same stone. Its last stone leads round to stone 8. An address that names
@@ -77,13 +77,18 @@ These are **proved**, for calls that return, of site/src/rules and stones/relic.
   without all of them.
 - **The secret.** Take two stones with the same letters and the same number of words, of which he
   would have said the same to each question and reading in the notebook. Their spacing, word notes,
-  answers, stage and question count are the same. If its shards have words of both, a dig that's
-  free on one is free on the other, and finds the same. This leaves out the title, caption and look,
-  which are there to be seen.
+  answers, stage and question count are the same, and so are the findings that the notebook reasons
+  from. Its lines and flags come from those, your list and the number of words, and see no stone. If
+  its shards have words of both, a dig that's free on one is free on the other, and finds the same.
+  This leaves out the title, caption and look, which are there to be seen.
 - **Spacing** the inscription by your list never loses, adds or reorders a letter, uses only your
   words, and leaves as few letters loose as any spacing could. Those are counted truly, and every
   repeat of a stretch is found.
 - **The notes** say "he said yes", "he said no" or "not asked" of a word only if that's so.
+- **The notebook is never wrong,** so long as its shards are real words, which every move keeps true.
+  "Must be" is what he would say, no real word is "ruled out" or "more than one word", and the true
+  reading gets no warning. Each of those, and an answer's flag, is found exactly when its rule above
+  applies, and names the answer, shard or word that the rule does.
 - **Shards.** Digging brings back a shard that you've erased, if there is one. Otherwise it finds a
   new shard with a real word, until all have been found. That word is one that you lack, unless you
   have them all.
@@ -118,7 +123,11 @@ These are **only tested**:
 - That questions alone can settle every gap in the seven stones.
 - That words and meanings pair off, that each hidden word is told, and that the quarry's translations
   follow their words. Nothing checks the gallery's English beyond the first stone's.
-- Which spacing is chosen in a tie, the other notes beside listed words, and the laurels' two limits.
+- Which spacing is chosen in a tie, which sure parts "Must be yes" shows when there's a choice, the
+  other notes beside listed words, and the laurels' two limits.
+- That the selection's line comes before a warning, that only a reading that's ready gets one, and
+  that the lines and flags go once the stone is read. The line is marked as a status, but hasn't been
+  tried with a screen reader. The speed of a drag after 200 questions was only measured by hand.
 - All that the page draws and does: selecting by mouse, touch and keys, the layout, saving, and links.
   Generated games are compared with a plain model, both in the notebook and on the page. The bench is
   measured at 390 by 844 and 360 by 640, both ways up.
@@ -132,7 +141,8 @@ These are **only tested**:
   A stone may still spell a word that isn't on it, or a listed one of three letters inside a word or
   across two, and a splice can spell anything. The list is fixed, since changing it changes stones.
 - The words are hidden from the player, but not from someone who reads the page's code. Saved notes
-  are trusted too, so someone who edits them can forge a shard or a score.
+  are trusted too, so someone who edits them can forge a shard or a score. The notebook believes a
+  forged shard.
 - Notes are filed under a stone's letters, so two numbers that gave the same letters would share a
   notebook. No two below 200,000 do.
 - A save that was damaged from outside isn't mended. A repeated word or question is listed twice,
@@ -143,7 +153,7 @@ These are **only tested**:
 
 | In site/src | |
 |-|-|
-| rules/ | Divisions, stones, questions, the notebook and the shelf that's saved, with no vars or views. Start at division.stet. The secret's proof is secrecy.stet |
+| rules/ | Divisions, stones, questions, the notebook and the shelf that's saved, with no vars or views. Start at division.stet. The notebook reasons in findings.stet. The secret's proof is secrecy.stet, and soundness.stet proves that the notebook is never wrong |
 | stones/ | The seven poems (spoilers), and the quarry |
 | drawing/ | The alphabet, the rock, the stonecutter, and where each letter sits |
 | views/ | The inscription, the bench and the notebook |
