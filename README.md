@@ -17,8 +17,8 @@ been tried only in Chromium.
 1. **Select** letters by dragging, or by tapping the first and the last. Their repeats are outlined.
    **Splice** holds that stretch, so that you can join a second one to it.
 2. **Ask him.** A yes may mean one word or several. Asking about the same letters again is free.
-3. **Write down** a word, and spaces shoulder in around it. The **pencil** marks a gap, as a note.
-   **Clear** puts down the selection or the pencil.
+3. **Write down** a word, and spaces shoulder in around it. The **pencil** marks a gap, and no word
+   is laid across a mark. **Clear** puts down the selection or the pencil.
 4. When your words cover the stone, **show him your reading**. A wrong one costs a question.
 
 Fewer questions earn more laurels. If you're stuck, a shard gives one real word for three questions.
@@ -36,6 +36,22 @@ selection, but he's asked about all of it. Long letters in the notebook's line a
 Seven stones were written by hand. From `?stone=8` on, a quarry invents a language from the number,
 so a link gives a friend the same stone. Its last stone leads round to stone 8. An address that names
 no stone opens the one that you last played, and then names it. Your notes are kept in your browser.
+
+## What a pencil mark does
+
+A listed word may begin or end at a mark, but isn't laid across one. Of the spacings that this leaves,
+the stone takes the one with the fewest loose letters, and then the longest word at the earliest place.
+The × counts, their notes, the loose letters and your reading all follow that spacing. A mark is free,
+and rubbing it out brings back the spacing that you'd have had without it.
+
+- A mark between two loose letters opens no space.
+- A word with a mark inside every appearance is "split by your marks", where it would otherwise be
+  "crowded out by other words".
+- **A wrong mark keeps even the real words from covering the stone,** until you rub it out. If it gave
+  way to them, that would tell you for free that your list is right.
+- Selecting, asking, splicing, writing down and repeats ignore marks. So do the "Must be" lines, the
+  flags and "made of your other words", which are about letters and not places.
+- Marks that were saved earlier count too, but a stone that's been read stays as it was read.
 
 ## What the notebook works out
 
