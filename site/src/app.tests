@@ -258,7 +258,7 @@ fn full_notebook(relic: Relic) -> Notebook {
   _ = notes.dig(relic.stone)
   for gloss in relic.glosses() { notes.pencil.write(gloss.word) }
   notes.pencil.write("tor")
-  notes.pencil.toggle_mark(5)
+  notes.pencil.toggle_mark(relic.glosses()[0].word.size)
   notes
 }
 

@@ -78,6 +78,13 @@ pub fn write(tab: BrowserTab, first: Int, last: Int) {
   tab.click("Write it down")
 }
 
+// Marks the gap after each letter, or rubs its mark out. These letters are counted from 1.
+pub fn mark_after(tab: BrowserTab, letters: [Int]) {
+  tab.click("Pencil")
+  for letter in letters { select(tab, letter - 1, letter - 1) }
+  tab.click("Pencil")
+}
+
 // Reads the stone back from where its letters are drawn, with a slash between rows.
 pub fn spacing(tab: BrowserTab, letters: Str = "torselamikunselamikunamiamitor") -> Text {
   spots = List.filled_by(letters.size, at => position(tab, at))

@@ -1,7 +1,7 @@
 import ../rules/reading { space_out }
 
 test "a word has a space on each side, except at the inscription's ends" {
-  expect spaces_after(space_out(["ka"], "katorka"))
+  expect spaces_after(space_out(["ka"], [], "katorka"))
     == [false, true, false, false, true, false, false]
 }
 

@@ -61,7 +61,7 @@ pub fn Findings.forecast(self, letters: Str) -> Forecast? {
   claim if result is none and is_new { @ruling_out(letters) is none }
 
   if @answers.any(answer => answer.letters == letters) { return none }
-  pieces = space_out(@sure(), letters)
+  pieces = space_out(@sure(), [], letters)
   if pieces.all(piece => piece.is_word) { return :yes(pieces.map(piece => piece.text)) }
   :no(try @ruling_out(letters))
 }

@@ -49,6 +49,24 @@ test "the right reading is accepted, even with an unused word on the list" {
   expect notebook.cost(sample) == 0 and notebook.is_solved(sample)
 }
 
+test "marks can turn a wrong reading into the right one" {
+  var notebook = listing(["ka", "tor", "kalu", "torkalu"])
+  for (at, verdict) in [(2, Verdict.refused), (5, :refused), (12, :accepted)] {
+    notebook.pencil.toggle_mark(at)
+    expect notebook.show_reading(sample) == verdict
+  }
+
+  expect notebook.cost(sample) == 2
+}
+
+test "a wrong mark holds up even the real words, at no cost, until it's rubbed out" {
+  var notebook = listing(["ka", "tor", "kalu"])
+  notebook.pencil.toggle_mark(7)
+  expect notebook.stage(sample) == :loose(2) and notebook.show_reading(sample) == :unfinished
+  notebook.pencil.toggle_mark(7)
+  expect notebook.show_reading(sample) == :accepted and notebook.cost(sample) == 0
+}
+
 test "a saved question that runs off the stone is left out" {
   notebook = Notebook { questions: [about(16, 19), about(16, 18)] }
   expect notebook.answers(sample).map(answer => answer.letters) == ["ka"]
@@ -74,6 +92,7 @@ fn is_made_of(words: [Text], letters: Str) -> Bool {
 // A plain model of a game on the sample, which keeps its answers and its bills as it goes.
 data Game {
   listed: List<Text> = [],
+  marks: Set<Int> = Set(),
   heard: List<(Text, Bool)> = [],
   shards: List<Text> = [],
   bills: Map<Text, Int> = Map(),
@@ -91,7 +110,7 @@ fn Game.follow(edit self, step: Step) {
     }
     :write(word) => if not @listed.has(word.name) { @listed.push(word.name) }
     :erase(word) => @listed.retain(other => other != word.name)
-    :mark(_) => {}
+    :mark(at) => if @marks.has(at) { _ = @marks.swap_remove(at) } else { @marks.add(at) }
     :dig => {
       missing = (@shards + real_words).filter(word => not @listed.has(word))
       word = (missing + real_words.filter(word => not @shards.has(word))).first() else return
@@ -99,17 +118,22 @@ fn Game.follow(edit self, step: Step) {
       if not @shards.has(word) { @shards.push(word) }
       @bills["shard {word}"] = 3
     }
-    :show => if is_made_of(@listed, sample.letters) {
-      // The longest word is laid first, so these two decide how the middle is read.
-      if @listed.has("torkalu") {
-        @bills["ka torkalu"] = 1
-      } else if @listed.has("kalu") {
-        @has_won = true
-      } else {
-        @bills["ka tor ka lu"] = 1
-      }
+    :show => if @reading_from(0) is some(reading) {
+      if reading == "ka tor kalu tor kalu ka " { @has_won = true } else { @bills[reading] = 1 }
     }
   }
+}
+
+// Tries the longest word first, and none that has a mark inside it.
+fn Game.reading_from(self, at: Int) -> Text? {
+  if at == sample.letters.size { return "" }
+  for word in @listed.sorted_by(word => -word.size) {
+    if not sample.letters[at..].starts_with(word) { continue }
+    if @marks.any(mark => at < mark < at + word.size) { continue }
+    if @reading_from(at + word.size) is some(rest) { return "{word} {rest}" }
+  }
+
+  none
 }
 
 fn Fragment.question(self) -> Question { about(@from, @to) }
@@ -137,6 +161,8 @@ test "a notebook agrees with a plain model after every step, and after it's save
     expect notebook.pencil.words() == model.listed
     expect notebook.cost(sample) == model.bills.values().sum()
     expect notebook.is_solved(sample) == model.has_won
+    expect notebook.pieces(sample).all(piece => piece.is_word)
+      == (model.reading_from(0) is not none)
   }
 
   expect json.decode<Notebook>(json.encode(notebook)) == notebook

@@ -25,6 +25,13 @@ test "the right list looks just like a wrong one, until a question or a reading 
   expect notes.stage(doorstep) == :solved and notes.stage(twin) == :refused
 }
 
+test "a mark splits a real word just as it does a false one" {
+  var notes = Notebook {}
+  for word in ["tor", "selami", "kun", "ami"] { notes.pencil.write(word) }
+  notes.pencil.toggle_mark(6)
+  expect notes.stage(each(doorstep, twin)) == :loose(3)
+}
+
 test "digging doesn't say for nothing that a list has every real word" {
   var notes = Notebook {}
   for word in ["tor", "selami", "kun", "ami"] { notes.pencil.write(word) }

@@ -1,0 +1,89 @@
+import test_tabs { BrowserTab, css, open_tab }
+import ../playing {
+  ask, bench_line, covered, mark_after, open_doorstep_listing, position, select, spacing, splice,
+  write,
+}
+
+with test_tabs
+
+// Each listed word's row, and then the count of loose letters.
+fn listed(tab: BrowserTab) -> List<Text> { tab.texts(css("#words li, #loose")) }
+
+test "a mark takes a word from one place for nothing, until it's rubbed out" {
+  tab = open_tab("/?stone=7")
+  write(tab, 58, 61)
+  unmarked: List<Text> = ["besh ×3 not asked", "92 letters are not yet in a word."]
+  expect listed(tab) == unmarked
+  mark_after(tab, [92])
+  for _ in 0..2 {
+    expect listed(tab) == ["besh ×2 not asked", "96 letters are not yet in a word."]
+    expect tab.texts(css("#cost")) == ["0 questions"]
+    tab.reload()
+  }
+
+  mark_after(tab, [92])
+  expect listed(tab) == unmarked
+}
+
+test "a mark lets shorter words into the place of a long one, and their notes follow" {
+  tab = open_doorstep_listing(["selami", "sel", "ami"])
+  expect listed(tab) == [
+    "selami ×2 made of your other words",
+    "sel ×0 crowded out by other words",
+    "ami ×2 not asked",
+    "12 letters are not yet in a word.",
+  ]
+  mark_after(tab, [6])
+  expect spacing(tab) == "tor sel ami k/un selami ku/n ami ami tor"
+  expect listed(tab) == [
+    "selami ×1 made of your other words",
+    "sel ×1 real words appear twice",
+    "ami ×3 not asked",
+    "12 letters are not yet in a word.",
+  ]
+}
+
+test "a mark at a word's end, or between loose letters, moves no letter" {
+  tab = open_doorstep_listing(["kun"])
+  before = List.filled_by(30, at => position(tab, at))
+  mark_after(tab, [9, 12, 25])
+  expect tab.count(css(".mark")) == 3 and tab.count(css(".wedge")) == 4
+  expect List.filled_by(30, at => position(tab, at)) == before
+  expect listed(tab) == ["kun ×2 not asked", "24 letters are not yet in a word."]
+}
+
+test "letters across a mark can still be selected, asked about, written down and spliced" {
+  tab = open_tab("/")
+  mark_after(tab, [1])
+  select(tab, 27, 29)
+  expect covered(tab, "echo") == ["0-2"]
+  select(tab, 0, 2)
+  expect tab.is_visible("Appears 2 times.")
+  expect ask(tab, 0, 2) == "Yes."
+  tab.click("Write it down")
+  expect listed(tab) == ["tor ×1 real words appear twice", "27 letters are not yet in a word."]
+  expect spacing(tab) == "torselamik/unselamiku/namiami tor"
+  splice(tab, (0, 2), (0, 2))
+  expect bench_line(tab) == "Must be yes: tor · tor."
+}
+
+test "marks where the spaces go don't get in the way of the right reading" {
+  tab = open_tab("/")
+  mark_after(tab, [3, 9, 24])
+  for (first, last) in [(0, 2), (3, 8), (9, 11), (21, 23)] { write(tab, first, last) }
+  expect listed(tab)
+    == ["tor ×2 not asked", "selami ×2 not asked", "kun ×2 not asked", "ami ×2 not asked"]
+  tab.click("Show him your reading")
+  expect tab.texts(css(".result")) == ["Read in 0 questions."]
+}
+
+test "the reading, and its warning, follow the marks" {
+  tab = open_doorstep_listing(["tor", "selami", "kun", "ami", "amiami"])
+  expect bench_line(tab) == "Can't be right: it uses amiami only once."
+  mark_after(tab, [1, 24])
+  expect not tab.is_visible("Show him your reading") and bench_line(tab) == ""
+  mark_after(tab, [1])
+  expect bench_line(tab) == ""
+  tab.click("Show him your reading")
+  expect tab.texts(css(".result")) == ["Read in 0 questions."]
+}
