@@ -8,9 +8,15 @@ import ../rules/question { Stretch }
 import ../rules/reading { appearances }
 import ../rules/selection { Selection }
 
+// A read stone goes by its poem, since an older save may have won with a mark inside a word.
+live laid: List<Text> = match game.solved_relic {
+  some(relic) => relic.glosses().map(gloss => gloss.word)
+  none => game.pieces.map(piece => piece.text)
+}
+
 // For each letter, the color of the listed word that covers it.
-live paints: List<Literal?> = game.pieces.flat_map(piece => {
-  List.filled(piece.text.size, game.notes.pencil.pigment_of(piece.text).map(pigment_color))
+live paints: List<Literal?> = @laid.flat_map(text => {
+  List.filled(text.size, game.notes.pencil.pigment_of(text).map(pigment_color))
 })
 
 pub view Letters(spots: [Spot]) {

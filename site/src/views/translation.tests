@@ -1,5 +1,7 @@
 import test_tabs { css, open_tab }
-import ../playing { ask, position, select, solve_doorstep, spacing }
+import ../drawing/pigments { pigment_color }
+import ../playing { ask, doorstep_shelf, position, select, solve_doorstep, spacing }
+import ../rules/notebook { Notebook }
 import ../stones/gallery
 import ../stones/quarry
 
@@ -48,4 +50,19 @@ test "starting over asks first, and then wipes the notebook" {
   tab.click("Start over")
   expect spacing(tab) == "torselamik/unselamiku/namiamitor"
   expect tab.texts(css("#cost")) == ["0 questions"]
+}
+
+// Such notes were saved while marks only drew, and a read stone's marks can't be rubbed out.
+test "a stone that was read in spite of a wrong mark keeps every word's paint" {
+  tab = open_tab("/")
+  var won = Notebook {}
+  for word in ["tor", "selami", "kun", "ami"] { won.pencil.write(word) }
+  _ = won.show_reading(gallery.relics()[0].stone)
+  won.pencil.toggle_mark(6)
+  tab.store(:local, "shelf", doorstep_shelf(won))
+  expect tab.texts(css(".result")) == ["Read in 0 questions."]
+  expect spacing(tab) == "tor selami/kun selami/kun ami/ami tor"
+  painted =
+    [0, 1, 2, 3].map(pigment => tab.count(css(".letter[style*='{pigment_color(pigment)}']")))
+  expect painted == [6, 12, 6, 6]
 }
