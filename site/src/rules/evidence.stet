@@ -3,7 +3,7 @@
 import ./division { divides }
 import ./findings { Findings }
 import ./notebook { Notebook }
-import ./reading { Piece }
+import ./reading { Piece, is_always_split }
 import ./stone { Stone }
 
 // A word gets the first of these that applies.
@@ -13,6 +13,7 @@ pub type Evidence =
   | ruled_out(by: Text)
   | several_words
   | compound
+  | split
   | unused
   | used_once
   | accepted
@@ -27,6 +28,7 @@ pub table note_for(evidence: Evidence) -> Str {
   :ruled_out(_)  => "ruled out by "
   :several_words => "more than one word"
   :compound      => "made of your other words"
+  :split         => "split by your marks"
   :unused        => "crowded out by other words"
   :used_once     => "real words appear twice"
   :accepted      => "he said yes"
@@ -55,6 +57,12 @@ pub fn evidence_on(word: Str, pieces: [Piece], notes: Notebook, stone: Stone) ->
     }
   }
 
+  // A word that's laid nowhere is put down to the marks just when they leave it no place.
+  claim if result is :split | :unused {
+    uses_of(word, pieces) == 0
+      and (result == :split) == is_always_split(word, notes.pencil.marks, stone.letters)
+  }
+
   if notes.shards.any(shard => shard == word) { return :on_shard }
   answer = notes.recall(stone, word)
   if answer == false { return :refused }
@@ -65,6 +73,7 @@ pub fn evidence_on(word: Str, pieces: [Piece], notes: Notebook, stone: Stone) ->
   if findings.is_several_words(word) { return :several_words }
   if divides(notes.pencil.words().filter(other => other != word), word) { return :compound }
   match uses_of(word, pieces) {
+    0 if is_always_split(word, notes.pencil.marks, stone.letters) => :split
     0 => :unused
     1 => :used_once
     else => if answer == true { :accepted } else { :unasked }

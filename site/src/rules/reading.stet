@@ -166,3 +166,15 @@ pub fn appearances(fragment: Str, letters: Str) -> List<Int> {
 
   found
 }
+
+// Whether the word appears, but only ever with a mark inside it.
+pub fn is_always_split(word: Str, marks: [Size], letters: Str) -> Bool {
+  spec places = appearances(word, letters)
+  claim result
+    == (not places.is_empty() and every at in places {
+      any mark in marks { at < mark < at + word.size }
+    })
+
+  found = appearances(word, letters)
+  not found.is_empty() and not found.any(at => fits(word, marks, letters, at))
+}

@@ -30,6 +30,11 @@ test "appearances may overlap" {
   expect appearances("", "ba").is_empty()
 }
 
+test "a word is split only if it appears, and even its overlapping appearances are marked" {
+  expect is_always_split("ana", [2, 4], "banana") and not is_always_split("ana", [2, 3], "banana")
+  expect not is_always_split(each("", "nab"), [2, 4], "banana")
+}
+
 // A slow model, which tries every way to lay the words on letters that have no mark among them.
 fn best_laying(words: [Text], letters: Str) -> List<Piece> {
   if letters.is_empty() { return [] }

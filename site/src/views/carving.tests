@@ -1,7 +1,7 @@
 import test_tabs { BrowserTab, css, open_tab }
 import ../playing {
-  ask, bench_line, covered, mark_after, open_doorstep_listing, position, select, spacing, splice,
-  write,
+  ask, bench_line, covered, flagged, mark_after, open_doorstep_listing, position, select, spacing,
+  splice, write,
 }
 
 with test_tabs
@@ -41,6 +41,50 @@ test "a mark lets shorter words into the place of a long one, and their notes fo
     "ami ×3 not asked",
     "12 letters are not yet in a word.",
   ]
+}
+
+test "a word whose only place is marked is split by the marks, even after a yes" {
+  tab = open_doorstep_listing(["mikun", "kunami"])
+  expect listed(tab) == [
+    "mikun ×1 real words appear twice",
+    "kunami ×1 real words appear twice",
+    "19 letters are not yet in a word.",
+  ]
+  mark_after(tab, [21])
+  marked: List<Text> = [
+    "mikun ×2 not asked",
+    "kunami ×0 split by your marks",
+    "20 letters are not yet in a word.",
+  ]
+  expect listed(tab) == marked and tab.texts(css("#words .against")) == ["split by your marks"]
+  expect ask(tab, 18, 23) == "Yes."
+  expect listed(tab) == marked and flagged(tab) == []
+}
+
+test "a word is crowded out while it has an unmarked place, and a no outranks a split" {
+  tab = open_doorstep_listing(["selami", "elam"])
+  mark_after(tab, [6])
+  expect listed(tab) == [
+    "selami ×1 real words appear twice",
+    "elam ×0 crowded out by other words",
+    "24 letters are not yet in a word.",
+  ]
+  mark_after(tab, [15])
+  expect listed(tab) == [
+    "selami ×0 split by your marks",
+    "elam ×0 split by your marks",
+    "30 letters are not yet in a word.",
+  ]
+  ask(tab, 4, 7)
+  expect listed(tab)[1] == "elam ×0 he said no"
+}
+
+test "a split word is still made of your other words, and still flags a no" {
+  tab = open_doorstep_listing(["torsel", "tor", "sel"])
+  mark_after(tab, [1, 4, 13])
+  expect listed(tab)[0] == "torsel ×0 made of your other words"
+  ask(tab, 3, 5)
+  expect flagged(tab) == ["sel no your words divide this"]
 }
 
 test "a mark at a word's end, or between loose letters, moves no letter" {
