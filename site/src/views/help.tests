@@ -26,3 +26,12 @@ test "the rules say that the notebook reasons, and that it may miss a wrong read
   expect tab.is_visible("Your notebook reasons, for free")
   expect tab.has_text(css("dialog"), "a reading with no warning may still be wrong.")
 }
+
+test "the rules say what a mark does" {
+  tab = open_tab("/")
+  tab.click("How to play")
+  expect tab.has_text(
+    css("dialog"),
+    "A pencil mark says where a space goes, so no word is laid across one.",
+  )
+}
