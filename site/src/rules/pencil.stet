@@ -39,5 +39,13 @@ pub fn Pencil.toggle_mark(edit self, at: Size) {
   claim every gap: Size { @marks.has(gap) == ((old @marks).has(gap) != (gap == at)) }
   claim identical(@entries, old @entries)
 
+  // The other marks stay just as they were.
+  claim @marks
+    == if (old @marks).has(at) {
+      (old @marks).filter(mark => mark != at)
+    } else {
+      old @marks + [at]
+    }
+
   if @marks.has(at) { @marks.retain(mark => mark != at) } else { @marks.push(at) }
 }

@@ -53,9 +53,11 @@ pub fn space_out(words: [Text], marks: [Size], letters: Str) -> List<Piece> {
   var pieces = List<Piece>(), at = 0
   while at < letters.size {
     invariant run_together(pieces.map(piece => piece.text)) == letters.bytes[..at]
+    invariant keeps_off(marks, 0, pieces.map(piece => piece.text))
     invariant count_loose(pieces) + loose_from[at] == loose_from[0]
 
     piece = next_piece(words, marks, letters, loose_from, at)
+    proof keeps_off_with(marks, pieces.map(it => it.text), piece.text)
     at += piece.text.size
     pieces.push(piece)
   }
@@ -64,6 +66,12 @@ pub fn space_out(words: [Text], marks: [Size], letters: Str) -> List<Piece> {
     if is_spacing(words, marks, letters, other) { loose_from[0] <= count_loose(other) }
   } by {
     none_leaves_fewer(words, marks, letters, loose_from, 0, other)
+  }
+
+  prove every row: [Text] {
+    if is_division(words, letters, row) and keeps_off(marks, 0, row) { loose_from[0] == 0 }
+  } by {
+    none_is_loose(words, marks, letters, loose_from, 0, row)
   }
 
   pieces
