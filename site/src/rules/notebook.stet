@@ -151,6 +151,20 @@ pub fn Notebook.pieces(self, stone: Stone) -> List<Piece> {
   space_out(@pencil.words(), @pencil.marks, stone.letters)
 }
 
+// Only the claim below uses this.
+fn Notebook.toggled(self, at: Size) -> Notebook {
+  var after = self
+  after.pencil.toggle_mark(at)
+  after
+}
+
+// Rubbing a mark out gives the spacing of a notebook that never had it, whenever it was made.
+pub proof fn a_mark_leaves_no_trace(stone: Stone, marked: Notebook, unmarked: Notebook, at: Size) {
+  require marked.pencil.words() == unmarked.pencil.words() and marked.pencil.marks.has(at)
+  require unmarked.pencil.marks == marked.pencil.marks.filter(mark => mark != at)
+  claim marked.toggled(at).pieces(stone) == unmarked.pieces(stone)
+}
+
 // Just the real words are listed, in any order, and no mark is inside a word of the inscription.
 spec fn Notebook.is_right(self, stone: Stone) -> Bool {
   stone.has_vocabulary(@pencil.words()) and every row: [Text] {

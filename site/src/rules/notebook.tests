@@ -150,6 +150,18 @@ fn Notebook.follow(edit self, step: Step) {
   }
 }
 
+test "rubbing out a mark gives the spacing of a game in which it was never made" (
+  before: List<Step>,
+  after: List<Step>,
+  gap: u8,
+) {
+  at = gap % 17 + 1
+  var marked = Notebook {}, unmarked = Notebook {}
+  for step in before + [Step.mark(at)] + after + [Step.mark(at)] { marked.follow(step) }
+  for step in before + after { unmarked.follow(step) }
+  expect marked.pieces(sample) == unmarked.pieces(sample)
+}
+
 test "a notebook agrees with a plain model after every step, and after it's saved" (
   steps: List<Step>,
 ) {

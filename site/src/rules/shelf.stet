@@ -1,6 +1,7 @@
 // What the browser keeps: a notebook for each stone that's been played.
 import json { Json }
 import ./notebook { Notebook }
+import ./pencil { Pencil }
 import ./question { Question }
 import ./stone { Stone }
 
@@ -39,6 +40,13 @@ pub fn Shelf.play(edit self, stone: Stone, move: Move) {
   claim keeps_notes(before, @notebook_for(stone), move)
   claim if before.has_real_shards(stone) { @notebook_for(stone).has_real_shards(stone) }
   claim if before.is_solved(stone) { @notebook_for(stone) == before }
+
+  // A mark is free to make and to rub out, and changes nothing but the marks.
+  claim if move is :toggle_mark(_) {
+    after = @notebook_for(stone)
+    after.spent(stone) == before.spent(stone)
+      and identical(after, Notebook { ..before, pencil: Pencil { ..before.pencil, marks: after.pencil.marks } })
+  }
 
   edit notes = @notebooks.get_or_insert(stone.letters, Notebook {})
   if notes.is_solved(stone) { return }
