@@ -53,8 +53,10 @@ pub fn space_out(words: [Text], marks: [Size], letters: Str) -> List<Piece> {
   var pieces = List<Piece>(), at = 0
   while at < letters.size {
     invariant run_together(pieces.map(piece => piece.text)) == letters.bytes[..at]
-    invariant keeps_off(marks, 0, pieces.map(piece => piece.text))
     invariant count_loose(pieces) + loose_from[at] == loose_from[0]
+
+    // Each piece fits where it's laid, so none of them so far has a mark inside it.
+    invariant keeps_off(marks, 0, pieces.map(piece => piece.text))
 
     piece = next_piece(words, marks, letters, loose_from, at)
     proof keeps_off_with(marks, pieces.map(it => it.text), piece.text)

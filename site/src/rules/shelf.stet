@@ -44,8 +44,10 @@ pub fn Shelf.play(edit self, stone: Stone, move: Move) {
   // A mark is free to make and to rub out, and changes nothing but the marks.
   claim if move is :toggle_mark(_) {
     after = @notebook_for(stone)
-    after.spent(stone) == before.spent(stone)
-      and identical(after, Notebook { ..before, pencil: Pencil { ..before.pencil, marks: after.pencil.marks } })
+    after.spent(stone) == before.spent(stone) and identical(after, Notebook {
+      ..before,
+      pencil: Pencil { ..before.pencil, marks: after.pencil.marks },
+    })
   }
 
   edit notes = @notebooks.get_or_insert(stone.letters, Notebook {})

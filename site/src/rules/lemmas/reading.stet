@@ -42,6 +42,4 @@ proof fn keeps_off_with(marks: [Size], row: [Text], word: Text) {
   require keeps_off(marks, 0, row)
   require every mark in marks { not (0 < mark - run_together(row).size < word.size) }
   claim keeps_off(marks, 0, row + [word])
-
-  prove every index in 0..=row.size { (row + [word])[..index] == row[..index] }
 }
