@@ -89,18 +89,22 @@ These are **proved**, for calls that return, of site/src/rules and stones/relic.
   it passes exactly when it keeps these rules and has only the letters a to z.
 - **Winning.** A reading is accepted exactly when it's the true division, and the stone counts as read
   exactly when such a reading has been shown. One counts as refused only if he's been shown it.
-  Someone who has listed just the real words can always show their reading and win, and nobody wins
-  without all of them.
+  Someone who has listed just the real words, and has no mark inside a word of that division, can
+  always show their reading and win. Nobody wins without all the real words.
 - **The secret.** Take two stones with the same letters and the same number of words, of which he
   would have said the same to each question and reading in the notebook. Their spacing, word notes,
   answers, stage and question count are the same, and so are the findings that the notebook reasons
   from. Its lines and flags come from those, your list and the number of words, and see no stone. If
   its shards have words of both, a dig that's free on one is free on the other, and finds the same.
   This leaves out the title, caption and look, which are there to be seen.
-- **Spacing** the inscription by your list never loses, adds or reorders a letter, uses only your
-  words, and leaves as few letters loose as any spacing could. Those are counted truly, and every
-  repeat of a stretch is found.
-- **The notes** say "he said yes", "he said no" or "not asked" of a word only if that's so.
+- **Spacing** the inscription never loses, adds or reorders a letter, wherever your marks are. It uses
+  only your words, lays none across a mark, and leaves as few letters loose as any such spacing could.
+  Those are counted truly, and every repeat of a stretch is found.
+- **A mark** costs nothing to make or rub out, and changes no other note that's saved. Rubbing it out
+  gives the spacing of a notebook with the same words and the other marks.
+- **The notes** say "he said yes", "he said no" or "not asked" of a word only if that's so. Of the two
+  notes for a word that's laid nowhere, it gets "split by your marks" exactly when it appears on the
+  stone, and always with a mark inside it.
 - **The notebook is never wrong,** so long as its shards are real words, which every move keeps true.
   "Must be" is what he would say, no real word is "ruled out" or "more than one word", and the true
   reading gets no warning. Each of those, and an answer's flag, is found exactly when its rule above
@@ -130,7 +134,8 @@ These are **only tested**:
 - That what he says after a reading is his verdict, since showing one puts down the selection.
 - That each button makes its own move, on the stone in play, and that the rest of the save is kept.
   It's made on the newest saved notes, even in a tab that missed a win.
-- That a read stone's link shows the laurels that its result shows.
+- That a read stone's link shows the laurels that its result shows, and that its words keep their
+  paint even if it was read with a wrong mark, before marks counted.
 - That the stones stay the same, since links and saved notebooks depend on them. The gallery, the
   quarry's first 500 and its last are pinned, as are notes that the first release saved. A number
   whose stone spelled a listed word in that release has another now, with an empty notebook.
@@ -140,7 +145,8 @@ These are **only tested**:
 - That words and meanings pair off, that each hidden word is told, and that the quarry's translations
   follow their words. Nothing checks the gallery's English beyond the first stone's.
 - Which spacing is chosen in a tie, which sure parts "Must be yes" shows when there's a choice, the
-  other notes beside listed words, and the laurels' two limits.
+  other notes beside listed words and their order, and the laurels' two limits.
+- That a mark between loose letters opens no space, and that "made of your other words" ignores marks.
 - That the selection's line comes before a warning, that only a reading that's ready gets one, and
   that the lines and flags go once the stone is read. The line is marked as a status, but hasn't been
   tried with a screen reader. The speed of a drag after 200 questions was only measured by hand.
