@@ -74,53 +74,55 @@ The bench has one such line. It's the selection's if that has one, and otherwise
 
 ## The rules that it keeps
 
-These are **proved**, for calls that return, of site/src/rules and stones/relic.stet:
+These are **proved** of the rules, in site/src/rules and stones/relic.stet. They say nothing of a step
+that crashes or never ends.
 
 - **His answers.** He says yes exactly when the stretch or splice has at least one complete division
-  into his words. That holds whatever is in the notebook, so pencil marks and listed words never
-  affect an answer. Letters are recalled exactly when they've been asked about, with the answer that
-  he gave. Each listed answer has its own question's letters, and no question, reading or shard
-  disturbs an earlier answer.
-- **The stones.** Every stone's inscription has exactly one division. Every word of its vocabulary
-  appears in that division at least twice, and some word hides inside a longer one. The vocabulary
-  has no repeats, so "he knows N" is the number of words to find. The poem's words are that division,
-  in order. No stone spells a listed offensive word of four letters or more anywhere in its letters,
-  or has a shorter one as a whole word. Each stone is checked as it's made, and what's proved is that
-  it passes exactly when it keeps these rules and has only the letters a to z.
+  into his words, so pencil marks and listed words never affect an answer. The notebook remembers just
+  the letters that you've asked about, each with the answer that he gave. No question, reading or
+  shard disturbs an earlier answer.
+- **The stones.** Every inscription has exactly one division, and the poem's words are that division,
+  in order. Every word appears in it at least twice, and some word hides inside a longer one. "He
+  knows N" is the number of words to find. No stone spells a listed offensive word of four letters or
+  more anywhere, or has a shorter one as a whole word. Each stone is checked as it's made, and what's
+  proved is that it passes exactly when it keeps these rules and has only the letters a to z.
 - **Winning.** A reading is accepted exactly when it's the true division, and the stone counts as read
-  exactly when such a reading has been shown. One counts as refused only if he's been shown it.
-  Someone who has listed just the real words, and has no mark inside a word of that division, can
-  always show their reading and win. Nobody wins without all the real words.
-- **The secret.** Take two stones with the same letters and the same number of words, of which he
-  would have said the same to each question and reading in the notebook. Their spacing, word notes,
-  answers, stage and question count are the same, and so are the findings that the notebook reasons
-  from. Its lines and flags come from those, your list and the number of words, and see no stone. If
-  its shards have words of both, a dig that's free on one is free on the other, and finds the same.
-  This leaves out the title, caption and look, which are there to be seen.
-- **Spacing** the inscription never loses, adds or reorders a letter, wherever your marks are. It uses
-  only your words, lays none across a mark, and leaves as few letters loose as any such spacing could.
-  Those are counted truly, and every repeat of a stretch is found.
-- **A mark** costs nothing to make or rub out, and changes no other note that's saved. Rubbing it out
-  gives the spacing of a notebook with the same words and the other marks.
-- **The notes** say "he said yes", "he said no" or "not asked" of a word only if that's so. Of the two
-  notes for a word that's laid nowhere, it gets "split by your marks" exactly when it appears on the
-  stone, and always with a mark inside it.
-- **The notebook is never wrong,** so long as its shards are real words, which every move keeps true.
-  "Must be" is what he would say, no real word is "ruled out" or "more than one word", and the true
-  reading gets no warning. Each of those, and an answer's flag, is found exactly when its rule above
-  applies, and names the answer, shard or word that the rule does.
+  exactly when such a reading has been shown. A reading counts as refused only if he's been shown it.
+  If you've listed just the real words, and have no mark inside a word of the true division, you can
+  always show your reading and win. Nobody wins without all the real words.
+- **The secret.** Suppose that another stone has the same letters and as many words, and that he'd
+  have said the same to all your questions and readings. With your notebook, it would have the same
+  spacing, word notes, answers, progress and count, so none of those tells the two apart. The bench's
+  line and the flags are worked out from those, your list and your shards, without the stone. Nor
+  does a free dig tell them apart, if your shards fit both. The title, caption and look may differ.
+- **Spacing** never loses, adds or reorders a letter, wherever your marks are. It uses only your
+  words, lays none across a mark, and leaves as few letters loose as any such spacing could. The
+  count of loose letters is right, and every repeat of a stretch is found.
+- **A mark** costs nothing to make or rub out, and leaves your words, questions, readings and shards
+  as they were. Rubbing it out gives the spacing that you'd have had without it.
+- **A word's note** says "he said yes", "he said no" or "not asked" only if that's so. It says "split
+  by your marks" only if every appearance of the word has a mark inside it, and never says "crowded
+  out" of such a word. That a word which is laid nowhere gets one of those two is only tested.
+- **What the notebook works out is never wrong,** so long as its shards are real words, which every
+  move keeps true. "Must be" is what he would say, no real word is "ruled out" or "more than one
+  word", and the true reading gets no warning. Each of those, and an answer's flag, is found exactly
+  when its rule above applies, and names what the rule names. Other notes go by your own words and
+  marks, so even a real word can be "crowded out", or be told that "real words appear twice".
 - **Shards.** Digging brings back a shard that you've erased, if there is one. Otherwise it finds a
   new shard with a real word, until all have been found. That word is one that you lack, unless you
   have them all.
 - **The count.** New letters cost one question, a new wrong reading one, and a new shard three.
   Repeats and the right reading are free. A count earns three laurels up to one limit, two up to
   another and otherwise one, so a lower count never earns fewer.
-- **Saved notes.** A move or a fresh start on one stone leaves the notes on every other as they were.
+- **Your notes.** A move or a fresh start on one stone leaves the notes on every other as they were.
   A move loses no question, reading or shard, and no word or mark but the one that it rubs out. On a
   stone that's been read, it changes no notes.
 
-Those proofs stop at the rules: no claim says that the page passes them the right values, or draws
-what they return. Two things about the page are **checked as it's built**:
+**The proofs cover each step, but not what joins the steps to the page.** It's only tested that a
+button opens the right notebook and takes its own step just once, even where rules/shelf.stet does
+that. The same goes for storing your notes in the browser, and for drawing what the rules return.
+
+Two things about the page are **checked as it's built**:
 
 - Only game.stet may fetch a stone, and only the notebook may question one (package.stet). That
   covers functions, so it wouldn't stop a stone from being shared as a public constant.
@@ -132,8 +134,8 @@ These are **only tested**:
 
 - That the page hands a stone to no view until it's been read, and draws real words like false ones.
 - That what he says after a reading is his verdict, since showing one puts down the selection.
-- That each button makes its own move, on the stone in play, and that the rest of the save is kept.
-  It's made on the newest saved notes, even in a tab that missed a win.
+- That a move keeps the rest of the save, and is made on the newest saved notes, even in a tab that
+  missed a win.
 - That a read stone's link shows the laurels that its result shows, and that its words keep their
   paint even if it was read with a wrong mark, before marks counted.
 - That the stones stay the same, since links and saved notebooks depend on them. The gallery, the
@@ -144,8 +146,8 @@ These are **only tested**:
 - That questions alone can settle every gap in the seven stones.
 - That words and meanings pair off, that each hidden word is told, and that the quarry's translations
   follow their words. Nothing checks the gallery's English beyond the first stone's.
-- Which spacing is chosen in a tie, which sure parts "Must be yes" shows when there's a choice, the
-  other notes beside listed words and their order, and the laurels' two limits.
+- The × counts, which spacing is chosen in a tie, which sure parts "Must be yes" shows when there's a
+  choice, the other notes beside listed words and their order, and the laurels' two limits.
 - That a mark between loose letters opens no space, and that "made of your other words" ignores marks.
 - That the selection's line comes before a warning, that only a reading that's ready gets one, and
   that the lines and flags go once the stone is read. The line is marked as a status, but hasn't been
