@@ -6,8 +6,15 @@ import ../playing {
 
 with test_tabs
 
-// Each listed word's row, and then the count of loose letters.
-fn listed(tab: BrowserTab) -> List<Text> { tab.texts(css("#words li, #loose")) }
+const set_aside = "Your words cover the stone only by crossing a mark, so your marks are set aside."
+
+// Each listed word's row, and then the count of loose letters, or the line that takes its place.
+fn listed(tab: BrowserTab) -> List<Text> { tab.texts(css("#words li, #words > p")) }
+
+fn show_reading(tab: BrowserTab) -> List<Text> {
+  tab.click("Show him your reading")
+  tab.texts(css(".result, .is-refusing"))
+}
 
 test "a mark takes a word from one place for nothing, until it's rubbed out" {
   tab = open_tab("/?stone=7")
@@ -130,4 +137,103 @@ test "the reading, and its warning, follow the marks" {
   expect bench_line(tab) == ""
   tab.click("Show him your reading")
   expect tab.texts(css(".result")) == ["Read in 0 questions."]
+}
+
+test "the last real word sets a wrong mark aside, which stays drawn and saved" {
+  tab = open_tab("/")
+  mark_after(tab, [6])
+  for _ in 0..3 { tab.click("Dig for a shard") }
+  expect listed(tab) == [
+    "tor ×2 found on a shard",
+    "selami ×1 found on a shard",
+    "kun ×2 found on a shard",
+    "12 letters are not yet in a word.",
+  ]
+  tab.click("Dig for a shard")
+  for _ in 0..2 {
+    expect listed(tab) == [
+      "tor ×2 found on a shard",
+      "selami ×2 found on a shard",
+      "kun ×2 found on a shard",
+      "ami ×2 found on a shard",
+      set_aside,
+    ]
+    expect tab.count(css(".mark")) == 1
+    tab.reload()
+  }
+
+  expect show_reading(tab) == ["Read in 12 questions."]
+}
+
+test "shards read the King's Stele in spite of a wrong mark" {
+  tab = open_tab("/?stone=7")
+  mark_after(tab, [50])
+  for _ in 0..12 { tab.click("Dig for a shard") }
+  expect show_reading(tab) == ["Read in 36 questions."]
+}
+
+test "marks are set aside for a wrong list just as for the right one" {
+  tab = open_tab("/")
+  mark_after(tab, [1])
+  for (first, last) in [(0, 2), (3, 5), (6, 8), (9, 11)] { write(tab, first, last) }
+  expect listed(tab)
+    == ["tor ×2 not asked", "sel ×2 not asked", "ami ×4 not asked", "kun ×2 not asked", set_aside]
+  expect bench_line(tab) == "" and show_reading(tab) == ["No."]
+  expect tab.texts(css("#cost")) == ["1 question"] and tab.is_visible(set_aside)
+  tab.click("Erase sel")
+  write(tab, 3, 8)
+  expect tab.is_visible(set_aside) and bench_line(tab) == ""
+  expect show_reading(tab) == ["Read in 1 question."]
+}
+
+test "a mark holds while the words cover the stone without crossing it, or can't cover it at all" {
+  tab = open_doorstep_listing(["tor", "selami", "kun", "ami", "sel"])
+  mark_after(tab, [6])
+  expect listed(tab) == [
+    "tor ×2 not asked",
+    "selami ×1 made of your other words",
+    "kun ×2 not asked",
+    "ami ×3 not asked",
+    "sel ×1 real words appear twice",
+  ]
+  tab.click("Erase sel")
+  expect listed(tab) == [
+    "tor ×2 not asked",
+    "selami ×2 not asked",
+    "kun ×2 not asked",
+    "ami ×2 not asked",
+    set_aside,
+  ]
+  tab.click("Erase kun")
+  expect listed(tab) == [
+    "tor ×2 not asked",
+    "selami ×1 real words appear twice",
+    "ami ×3 not asked",
+    "9 letters are not yet in a word.",
+  ]
+}
+
+test "all the marks are set aside together, and not just the one that has to be crossed" {
+  tab = open_doorstep_listing(["tor", "selami", "kun", "ami", "selamikun"])
+  mark_after(tab, [9, 18])
+  expect tab.texts(css(".uses")) == ["×2", "×2", "×2", "×2", "×0"]
+  mark_after(tab, [1])
+  expect listed(tab) == [
+    "tor ×2 not asked",
+    "selami ×0 crowded out by other words",
+    "kun ×0 crowded out by other words",
+    "ami ×2 not asked",
+    "selamikun ×2 made of your other words",
+    set_aside,
+  ]
+  mark_after(tab, [1])
+  expect show_reading(tab) == ["Read in 0 questions."]
+}
+
+test "marks that are set aside split no word" {
+  tab = open_doorstep_listing(["tor", "selami", "kun", "ami", "elam"])
+  mark_after(tab, [6, 15])
+  expect listed(tab)[4..] == ["elam ×0 crowded out by other words", set_aside]
+  tab.click("Erase tor")
+  expect listed(tab)[3] == "elam ×0 split by your marks"
 }
