@@ -4,7 +4,7 @@ import json { Json }
 import ./division { divides, has_division }
 import ./pencil { Pencil }
 import ./question { Question }
-import ./reading { Piece, can_cover, count_loose, is_spacing, keeps_off, space_out }
+import ./reading { Piece, count_loose, is_spacing, space_out }
 import ./stone { Stone }
 
 pub const shard_cost = 3
@@ -165,17 +165,10 @@ pub proof fn a_mark_leaves_no_trace(stone: Stone, marked: Notebook, unmarked: No
   claim marked.toggled(at).pieces(stone) == unmarked.pieces(stone)
 }
 
-// Just the real words are listed, in any order, and no mark is inside a word of the inscription.
-spec fn Notebook.is_right(self, stone: Stone) -> Bool {
-  stone.has_vocabulary(@pencil.words()) and every row: [Text] {
-    if stone.divides_into(row) { keeps_off(@pencil.marks, 0, row) }
-  }
-}
-
 // Shows the stonecutter where the word list and the marks put the spaces.
 pub fn Notebook.show_reading(edit self, stone: Stone) -> Verdict {
-  // A player whose words and marks are right is never turned away.
-  claim if @is_right(stone) { result == :accepted }
+  // A player who has listed just the real words is never turned away, wherever their marks are.
+  claim if stone.has_vocabulary(@pencil.words()) { result == :accepted }
 
   // Nobody wins without every real word, and a win is recorded.
   claim if result == :accepted {
@@ -183,7 +176,7 @@ pub fn Notebook.show_reading(edit self, stone: Stone) -> Verdict {
   }
 
   // He judges the spacing that's on the stone, once the list can cover it.
-  claim (result == :unfinished) == not can_cover(@pencil.words(), @pencil.marks, stone.letters)
+  claim (result == :unfinished) == not has_division(@pencil.words(), stone.letters)
   claim if result != :unfinished {
     (result == :accepted) == stone.divides_into(@pieces(stone).map(piece => piece.text))
   }
@@ -222,7 +215,7 @@ pub type Stage = loose(letters: Int) | ready | refused | solved
 pub fn Notebook.stage(self, stone: Stone) -> Stage {
   claim (result == :solved) == @is_solved(stone)
   claim if result != :solved {
-    (result is :loose(_)) == not can_cover(@pencil.words(), @pencil.marks, stone.letters)
+    (result is :loose(_)) == not has_division(@pencil.words(), stone.letters)
   }
 
   claim if result is :loose(letters) { letters == count_loose(@pieces(stone)) }
@@ -232,8 +225,8 @@ pub fn Notebook.stage(self, stone: Stone) -> Stage {
     (result == :refused) == @readings_shown.has(@pieces(stone).map(piece => piece.text))
   }
 
-  // The page offers to show only a reading that's ready, so the right notes have to get there.
-  claim if @is_right(stone) { result is :ready | :solved }
+  // The page offers to show only a reading that's ready, so the right list has to get there.
+  claim if stone.has_vocabulary(@pencil.words()) { result is :ready | :solved }
 
   if @is_solved(stone) { return :solved }
   pieces = @pieces(stone)
