@@ -18,7 +18,8 @@ been tried only in Chromium.
    **Splice** holds that stretch, so that you can join a second one to it.
 2. **Ask him.** A yes may mean one word or several. Asking about the same letters again is free.
 3. **Write down** a word, and spaces shoulder in around it. The **pencil** marks a gap, and no word
-   is laid across a mark. **Clear** puts down the selection or the pencil.
+   is laid across a mark, unless that's the only way for your words to cover the stone. **Clear** puts
+   down the selection or the pencil.
 4. When your words cover the stone, **show him your reading**. A wrong one costs a question.
 
 Fewer questions earn more laurels. If you're stuck, a shard gives one real word for three questions.
@@ -47,8 +48,10 @@ and rubbing it out brings back the spacing that you'd have had without it.
 - A mark between two loose letters opens no space.
 - A word with a mark inside every appearance is "split by your marks", where it would otherwise be
   "crowded out by other words".
-- **A wrong mark keeps even the real words from covering the stone,** until you rub it out. If it gave
-  way to them, that would tell you for free that your list is right.
+- **If your words can cover the stone, but only by crossing a mark, all your marks are set aside.**
+  They stay drawn and saved, and the notebook says so in place of the count of loose letters. The
+  spacing, × counts, notes and reading are those that you'd have with no marks. That goes for every
+  such list, right or wrong, so it gives nothing away.
 - Selecting, asking, splicing, writing down and repeats ignore marks. So do the "Must be" lines, the
   flags and "made of your other words", which are about letters and not places.
 - Marks that were saved earlier count too, but a stone that's been read stays as it was read.
@@ -88,21 +91,24 @@ that crashes or never ends.
   proved is that it passes exactly when it keeps these rules and has only the letters a to z.
 - **Winning.** A reading is accepted exactly when it's the true division, and the stone counts as read
   exactly when such a reading has been shown. A reading counts as refused only if he's been shown it.
-  If you've listed just the real words, and have no mark inside a word of the true division, you can
-  always show your reading and win. Nobody wins without all the real words.
+  Any list that can cover the stone gives a reading, wherever your marks are. If you've listed just
+  the real words, you can always show your reading and win. Nobody wins without all the real words.
 - **The secret.** Suppose that another stone has the same letters and as many words, and that he'd
   have said the same to all your questions and readings. With your notebook, it would have the same
-  spacing, word notes, answers, progress and count, so none of those tells the two apart. The bench's
-  line and the flags are worked out from those, your list and your shards, without the stone. Nor
-  does a free dig tell them apart, if your shards fit both. The title, caption and look may differ.
+  spacing, marks set aside, word notes, answers, progress and count, so none of those tells the two
+  apart. The bench's line and the flags are worked out from those, your list and your shards, without
+  the stone. Nor does a free dig tell them apart, if your shards fit both. The title, caption and look
+  may differ.
 - **Spacing** never loses, adds or reorders a letter, wherever your marks are. It uses only your
-  words, lays none across a mark, and leaves as few letters loose as any such spacing could. The
-  count of loose letters is right, and every repeat of a stretch is found.
+  words, lays none across a mark unless the marks are set aside, and leaves as few letters loose as
+  any such spacing could. The count of loose letters is right, and every repeat of a stretch is found.
+- **Marks are set aside** exactly when your words can cover the stone, but only by crossing one.
 - **A mark** costs nothing to make or rub out, and leaves your words, questions, readings and shards
   as they were. Rubbing it out gives the spacing that you'd have had without it.
 - **A word's note** says "he said yes", "he said no" or "not asked" only if that's so. It says "split
-  by your marks" only if every appearance of the word has a mark inside it, and never says "crowded
-  out" of such a word. That a word which is laid nowhere gets one of those two is only tested.
+  by your marks" only if the marks aren't set aside and every appearance of the word has one inside
+  it, and never says "crowded out" of such a word. That a word which is laid nowhere gets one of those
+  two is only tested.
 - **What the notebook works out is never wrong,** so long as its shards are real words, which every
   move keeps true. "Must be" is what he would say, no real word is "ruled out" or "more than one
   word", and the true reading gets no warning. Each of those, and an answer's flag, is found exactly

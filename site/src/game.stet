@@ -32,6 +32,7 @@ pub live letters = @relic.stone.letters
 pub live vocabulary_size = @relic.stone.vocabulary_size()
 pub live notes = @saved.value.notebook_for(@relic.stone)
 pub live pieces = @notes.pieces(@relic.stone)
+pub live are_marks_set_aside = @notes.sets_marks_aside(@relic.stone)
 pub live answers = @notes.answers(@relic.stone)
 pub live findings = Findings(@notes, @relic.stone)
 pub live stage = @notes.stage(@relic.stone)

@@ -60,7 +60,7 @@ pub fn evidence_on(word: Str, pieces: [Piece], notes: Notebook, stone: Stone) ->
   // A word that's laid nowhere is put down to the marks just when they leave it no place.
   claim if result is :split | :unused {
     uses_of(word, pieces) == 0
-      and (result == :split) == is_always_split(word, notes.pencil.marks, stone.letters)
+      and (result == :split) == is_always_split(word, notes.marks_in_force(stone), stone.letters)
   }
 
   if notes.shards.any(shard => shard == word) { return :on_shard }
@@ -73,7 +73,7 @@ pub fn evidence_on(word: Str, pieces: [Piece], notes: Notebook, stone: Stone) ->
   if findings.is_several_words(word) { return :several_words }
   if divides(notes.pencil.words().filter(other => other != word), word) { return :compound }
   match uses_of(word, pieces) {
-    0 if is_always_split(word, notes.pencil.marks, stone.letters) => :split
+    0 if is_always_split(word, notes.marks_in_force(stone), stone.letters) => :split
     0 => :unused
     1 => :used_once
     else => if answer == true { :accepted } else { :unasked }

@@ -4,7 +4,7 @@ import json { Json }
 import ./division { divides, has_division }
 import ./pencil { Pencil }
 import ./question { Question }
-import ./reading { Piece, count_loose, is_spacing, space_out }
+import ./reading { Piece, can_cover, count_loose, is_spacing, space_out }
 import ./stone { Stone }
 
 pub const shard_cost = 3
@@ -138,17 +138,41 @@ pub fn Notebook.dig(edit self, stone: Stone) -> Text? {
   word
 }
 
+// Whether the words cover the stone, but only by crossing a mark. It's the same for a wrong list as
+// for the right one, since marks that gave way only to the real words would give those away.
+pub fn Notebook.sets_marks_aside(self, stone: Stone) -> Bool {
+  claim result
+    == (has_division(@pencil.words(), stone.letters)
+      and not can_cover(@pencil.words(), @pencil.marks, stone.letters))
+
+  words = @pencil.words()
+  divides(words, stone.letters)
+    and not space_out(words, @pencil.marks, stone.letters).all(piece => piece.is_word)
+}
+
+// The marks that no word may be laid across.
+pub fn Notebook.marks_in_force(self, stone: Stone) -> List<Size> {
+  claim if @sets_marks_aside(stone) { result.is_empty() } else { result == @pencil.marks }
+
+  if @sets_marks_aside(stone) { [] } else { @pencil.marks }
+}
+
 // The inscription as the word list and the marks space it out.
 pub fn Notebook.pieces(self, stone: Stone) -> List<Piece> {
-  // It's this list on these letters, off these marks, and no such spacing leaves fewer loose.
-  claim is_spacing(@pencil.words(), @pencil.marks, stone.letters, result)
+  // It's this list on these letters, off the marks in force, and no such spacing leaves fewer
+  // loose.
+  spec marks = @marks_in_force(stone)
+  claim is_spacing(@pencil.words(), marks, stone.letters, result)
   claim every other: [Piece] {
-    if is_spacing(@pencil.words(), @pencil.marks, stone.letters, other) {
+    if is_spacing(@pencil.words(), marks, stone.letters, other) {
       count_loose(result) <= count_loose(other)
     }
   }
 
-  space_out(@pencil.words(), @pencil.marks, stone.letters)
+  // No mark keeps a list from covering the stone.
+  claim has_division(@pencil.words(), stone.letters) == every piece in result { piece.is_word }
+
+  space_out(@pencil.words(), @marks_in_force(stone), stone.letters)
 }
 
 // Only the claim below uses this.

@@ -59,11 +59,10 @@ test "marks can turn a wrong reading into the right one" {
   expect notebook.cost(sample) == 2
 }
 
-test "a wrong mark holds up even the real words, at no cost, until it's rubbed out" {
+test "the real words win at no cost, wherever the marks are" (gaps: List<u8>) {
   var notebook = listing(["ka", "tor", "kalu"])
-  notebook.pencil.toggle_mark(7)
-  expect notebook.stage(sample) == :loose(2) and notebook.show_reading(sample) == :unfinished
-  notebook.pencil.toggle_mark(7)
+  for gap in gaps { notebook.pencil.toggle_mark(gap % 19) }
+  expect notebook.stage(sample) == :ready
   expect notebook.show_reading(sample) == :accepted and notebook.cost(sample) == 0
 }
 
@@ -118,10 +117,15 @@ fn Game.follow(edit self, step: Step) {
       if not @shards.has(word) { @shards.push(word) }
       @bills["shard {word}"] = 3
     }
-    :show => if @reading_from(0) is some(reading) {
+    :show => if @reading() is some(reading) {
       if reading == "ka tor kalu tor kalu ka " { @has_won = true } else { @bills[reading] = 1 }
     }
   }
+}
+
+// If no reading keeps off the marks, it's the one that there would be without them.
+fn Game.reading(self) -> Text? {
+  @reading_from(0) else Game { ..self, marks: Set() }.reading_from(0)
 }
 
 // Tries the longest word first, and none that has a mark inside it.
@@ -173,8 +177,13 @@ test "a notebook agrees with a plain model after every step, and after it's save
     expect notebook.pencil.words() == model.listed
     expect notebook.cost(sample) == model.bills.values().sum()
     expect notebook.is_solved(sample) == model.has_won
-    expect notebook.pieces(sample).all(piece => piece.is_word)
-      == (model.reading_from(0) is not none)
+    pieces = notebook.pieces(sample)
+    expect pieces.all(piece => piece.is_word) == (model.reading() is not none)
+    if model.reading() is some(reading) {
+      expect pieces.map(piece => "{piece.text} ").join("") == reading
+    }
+
+    expect notebook.sets_marks_aside(sample) == (model.reading() != model.reading_from(0))
   }
 
   expect json.decode<Notebook>(json.encode(notebook)) == notebook

@@ -19,6 +19,7 @@ spec fn are_alike(one: Stone, other: Stone, notes: Notebook) -> Bool {
 pub proof fn keeps_its_secret(one: Stone, other: Stone, notes: Notebook, word: Str) {
   require are_alike(one, other, notes)
   claim notes.pieces(one) == notes.pieces(other)
+  claim notes.sets_marks_aside(one) == notes.sets_marks_aside(other)
   claim notes.answers(one) == notes.answers(other)
   claim notes.recall(one, word) == notes.recall(other, word)
   claim Findings(notes, one) == Findings(notes, other)

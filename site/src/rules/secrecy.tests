@@ -25,11 +25,14 @@ test "the right list looks just like a wrong one, until a question or a reading 
   expect notes.stage(doorstep) == :solved and notes.stage(twin) == :refused
 }
 
-test "a mark splits a real word just as it does a false one" {
+test "a mark splits real words, and gives way to them, just as it does with false ones" {
+  stone = each(doorstep, twin)
   var notes = Notebook {}
-  for word in ["tor", "selami", "kun", "ami"] { notes.pencil.write(word) }
+  for word in ["tor", "selami", "kun"] { notes.pencil.write(word) }
   notes.pencil.toggle_mark(6)
-  expect notes.stage(each(doorstep, twin)) == :loose(3)
+  expect notes.stage(stone) == :loose(12) and not notes.sets_marks_aside(stone)
+  notes.pencil.write("ami")
+  expect notes.stage(stone) == :ready and notes.sets_marks_aside(stone)
 }
 
 test "digging doesn't say for nothing that a list has every real word" {

@@ -10,7 +10,7 @@ import ./score { Laurels }
 
 table Remark | mood: Mood | opening: Str      | rest: Str {
   greeting   | :waiting   | "Find the words." | "I'll say only if a stretch divides wholly into words."
-  pencil     | :waiting   | ""                | "Scribble all you like. I pay no heed to pencil."
+  pencil     | :waiting   | ""                | "Scribble all you like. Pencil never changes my answers."
   listening  | :waiting   | ""                | "Those? Ask, if you want to know."
   expectant  | :waiting   | ""                | "No letters left over? Then show me how you read it."
   misread    | :refusing  | "No."             | "That isn't where the spaces go. Look again at your words."

@@ -1,8 +1,5 @@
-import json
 import test_tabs { BrowserTab, css, open_tab }
 import ../playing { ask, covered, open_doorstep_listing, select, solve_doorstep, write }
-import ../rules/shelf { Shelf }
-import ../stones/gallery
 
 with test_tabs
 
@@ -210,16 +207,6 @@ fn Fidget.do_in(self, tab: BrowserTab) {
   }
 }
 
-// Another tab does this, so that what's in hand here stays there. Returns whether there were any.
-fn rub_out_marks_except(tab: BrowserTab, spaces: [Int]) -> Bool {
-  stone = gallery.relics()[0].stone
-  var shelf = json.decode<Shelf>(tab.stored(:local, "shelf") else "")
-  strays = shelf.notebook_for(stone).pencil.marks.filter(at => not spaces.has(at))
-  for at in strays { shelf.play(stone, :toggle_mark(at)) }
-  tab.store(:local, "shelf", json.encode(shelf))
-  not strays.is_empty()
-}
-
 test "whatever is in hand when a reading is shown, what he says next is his verdict on it" (
   fidgets: Fidgets,
   is_right: Bool,
@@ -231,16 +218,6 @@ test "whatever is in hand when a reading is shown, what he says next is his verd
 
   // A splice takes the button's place.
   if tab.attribute("Splice", "aria-pressed") == "true" { tab.press("s") }
-
-  // So does a mark inside a word, since it leaves letters loose.
-  spaces = if is_right {
-    [3, 9, 12, 18, 21, 24, 27][..]
-  } else {
-    [3, 6, 9, 12, 15, 18, 21, 24, 27][..]
-  }
-
-  was_ready = tab.is_visible("Show him your reading")
-  expect rub_out_marks_except(tab, spaces) != was_ready
   tab.click("Show him your reading")
   expect tab.has_text(
     css(".remark"),

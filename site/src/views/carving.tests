@@ -132,7 +132,8 @@ test "the reading, and its warning, follow the marks" {
   tab = open_doorstep_listing(["tor", "selami", "kun", "ami", "amiami"])
   expect bench_line(tab) == "Can't be right: it uses amiami only once."
   mark_after(tab, [1, 24])
-  expect not tab.is_visible("Show him your reading") and bench_line(tab) == ""
+  expect tab.is_visible(set_aside)
+  expect bench_line(tab) == "Can't be right: it uses amiami only once."
   mark_after(tab, [1])
   expect bench_line(tab) == ""
   tab.click("Show him your reading")

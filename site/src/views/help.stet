@@ -39,7 +39,7 @@ view Rules() {
     </li>
     <li>
       <b>"Write down"</b>
-      " the words that you believe in. They take every place that they fit, right or wrong, until other words crowd them out. A pencil mark says where a space goes, so no word is laid across one. When your words cover the stone, show him your reading. A wrong one costs a question."
+      " the words that you believe in. They take every place that they fit, right or wrong, until other words crowd them out. A pencil mark says where a space goes, so no word is laid across one. But if your words can cover the stone only by crossing a mark, all your marks are set aside, whether the words are right or wrong. When your words cover the stone, show him your reading. A wrong one costs a question."
     </li>
   </ol>
   <h3>"What you can count on"</h3>

@@ -27,11 +27,14 @@ test "the rules say that the notebook reasons, and that it may miss a wrong read
   expect tab.has_text(css("dialog"), "a reading with no warning may still be wrong.")
 }
 
-test "the rules say what a mark does" {
+test "he and the rules say what a mark does" {
   tab = open_tab("/")
+  tab.click("Pencil")
+  expect tab.texts(css(".remark")) == ["Scribble all you like. Pencil never changes my answers."]
   tab.click("How to play")
   expect tab.has_text(
     css("dialog"),
     "A pencil mark says where a space goes, so no word is laid across one.",
   )
+  expect tab.has_text(css("dialog"), "only by crossing a mark, all your marks are set aside")
 }

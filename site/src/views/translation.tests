@@ -59,6 +59,9 @@ test "a stone that was read in spite of a wrong mark keeps every word's paint" {
   for word in ["tor", "selami", "kun", "ami"] { won.pencil.write(word) }
   _ = won.show_reading(gallery.relics()[0].stone)
   won.pencil.toggle_mark(6)
+
+  // With SEL on the list the mark holds, and without it the mark is set aside.
+  if each(true, false) { won.pencil.write("sel") }
   tab.store(:local, "shelf", doorstep_shelf(won))
   expect tab.texts(css(".result")) == ["Read in 0 questions."]
   expect spacing(tab) == "tor selami/kun selami/kun ami/ami tor"

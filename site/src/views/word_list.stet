@@ -24,7 +24,11 @@ pub view WordList(on.choose: Question) {
     <ul>
       for entry in @entries { <WordRow entry={entry} on.choose={on.choose(value)}/> }
     </ul>
-    if not @entries.is_empty() and game.stage is :loose(count) {
+    if game.are_marks_set_aside {
+      <p class="aside">
+        "Your words cover the stone only by crossing a mark, so your marks are set aside."
+      </p>
+    } else if not @entries.is_empty() and game.stage is :loose(count) {
       <p id="loose" class="aside">
         "{count.with_noun("letter is", "letters are")} not yet in a word."
       </p>
