@@ -102,7 +102,8 @@ that crashes or never ends.
 - **Spacing** never loses, adds or reorders a letter, wherever your marks are. It uses only your
   words, lays none across a mark unless the marks are set aside, and leaves as few letters loose as
   any such spacing could. The count of loose letters is right, and every repeat of a stretch is found.
-- **Marks are set aside** exactly when your words can cover the stone, but only by crossing one.
+- **Marks are set aside** exactly when your words can cover the stone, but only by crossing one. The
+  spacing, the word notes and your progress are then those of the same notebook with no marks.
 - **A mark** costs nothing to make or rub out, and leaves your words, questions, readings and shards
   as they were. Rubbing it out gives the spacing that you'd have had without it.
 - **A word's note** says "he said yes", "he said no" or "not asked" only if that's so. It says "split

@@ -3,6 +3,7 @@
 import ./division { divides }
 import ./findings { Findings }
 import ./notebook { Notebook }
+import ./pencil { Pencil }
 import ./reading { Piece, is_always_split }
 import ./stone { Stone }
 
@@ -78,4 +79,19 @@ pub fn evidence_on(word: Str, pieces: [Piece], notes: Notebook, stone: Stone) ->
     1 => :used_once
     else => if answer == true { :accepted } else { :unasked }
   }
+}
+
+// Marks that are set aside count for nothing: all is as it would be in a notebook that had none.
+pub proof fn marks_set_aside_leave_no_trace(
+  stone: Stone,
+  marked: Notebook,
+  unmarked: Notebook,
+  word: Str,
+) {
+  require marked.sets_marks_aside(stone)
+  require identical(unmarked, Notebook { ..marked, pencil: Pencil { ..marked.pencil, marks: [] } })
+  claim marked.pieces(stone) == unmarked.pieces(stone)
+  claim marked.stage(stone) == unmarked.stage(stone)
+  claim evidence_on(word, marked.pieces(stone), marked, stone)
+    == evidence_on(word, unmarked.pieces(stone), unmarked, stone)
 }
