@@ -1,7 +1,7 @@
 import json { Json }
 import test_tabs { BrowserTab, css, open_tab, wait }
 import ./playing {
-  ask, doorstep_shelf, open_doorstep_listing, position, select, shelf_of, solve_doorstep,
+  ask, doorstep_shelf, is_warned, open_doorstep_listing, position, select, shelf_of, solve_doorstep,
 }
 import ./rules/notebook { Notebook }
 import ./rules/question { Question, Stretch }
@@ -293,6 +293,20 @@ test "a move or a fresh start changes just what it should, of all that's saved f
   }
 
   expect json.decode<Save>(tab.stored(:local, "shelf") else "").notebooks == save.notebooks
+}
+
+test "each kind of move, and a fresh start, brings the notice back while storage is full" {
+  tab = open_doorstep_listing(["tor", "selami", "kun", "ami", "elam"])
+  tab.set_storage_full(true)
+  tab.click("Erase elam")
+  tab.click("Dismiss")
+  if PageMove.all.get(each(0..=PageMove.all.size)) is some(move) {
+    move.make_in(tab)
+  } else {
+    for button in ["Start this stone over", "Start over"] { tab.click(button) }
+  }
+
+  expect is_warned(tab)
 }
 
 test "a damaged save leaves the page playable" {

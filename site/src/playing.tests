@@ -70,6 +70,10 @@ pub fn splice(tab: BrowserTab, first: (Int, Int), second: (Int, Int)) {
 // the invented letters in capitals.
 pub fn bench_line(tab: BrowserTab) -> Text { tab.texts(css(".reasoning")).join("") }
 
+pub fn is_warned(tab: BrowserTab) -> Bool {
+  tab.is_visible("Your changes couldn't be saved on this device.")
+}
+
 // Each answer that's flagged, with its flag.
 pub fn flagged(tab: BrowserTab) -> List<Text> { tab.texts(css(".answers li:has(.flag)")) }
 

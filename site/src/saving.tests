@@ -1,11 +1,11 @@
+import json
 import test_tabs { BrowserTab, css, open_tab }
-import ./playing { ask, solve_doorstep, write }
+import ./playing { ask, is_warned, solve_doorstep, write }
+import ./rules/question { Question, Stretch }
+import ./rules/shelf { Shelf }
+import ./stones/gallery
 
 with test_tabs
-
-fn is_warned(tab: BrowserTab) -> Bool {
-  tab.is_visible("Your changes couldn't be saved on this device.")
-}
 
 test "a dismissed notice comes back with the next move that isn't saved" {
   tab = open_tab("/")
@@ -33,4 +33,58 @@ test "once there's room, a stone that's read is saved beside another tab's notes
   expect tab.texts(css(".remark strong")) == ["Well read."]
   tab.click("The Well")
   expect tab.texts(css("#words .word")) == ["lu"]
+}
+
+type Side = left | right
+
+// An `unheard` move is made in a third tab, while the other two are frozen.
+type Event = move(Side) | dismiss(Side) | fill | make_room | unheard
+type Events = List<Event> where it.size <= 12
+
+fn saved_shelf(tab: BrowserTab) -> Shelf {
+  json.decode<Shelf>(tab.stored(:local, "shelf") else "\{\}")
+}
+
+test "whatever two tabs do as storage fills and empties, a move is saved for good or they're told" (
+  events: Events,
+  is_same_stone: Bool,
+) {
+  set_time_limit(120s)
+  numbers = [1, if is_same_stone { 1 } else { 2 }]
+  tabs = numbers.map(number => open_tab("/?stone={number}"))
+  tabs[1].press_in(css("#inscription"), "down")
+  var is_full = false, promised = List<(Int, Text)>()
+
+  // It ends with room, and a move in each tab.
+  for index, event in events + [Event.make_room, Event.move(:left), Event.move(:right)] {
+    match event {
+      :move(side) => {
+        // Each question is a letter longer than that tab's last, so it's always a new one.
+        tab = tabs[Int(side)]
+        for key in ["shift+right", "a"] { tab.press_in(css("#inscription"), key) }
+        expect is_warned(tab) == is_full
+        if not is_full {
+          promised.push((numbers[Int(side)], tab.texts(css(".rubbing"))[0]))
+        }
+      }
+      :dismiss(side) => if is_warned(tabs[Int(side)]) { tabs[Int(side)].click("Dismiss") }
+      :fill | :make_room => {
+        is_full = event == :fill
+        for tab in tabs { tab.set_storage_full(is_full) }
+      }
+      :unheard => {
+        stone = gallery.relics()[2].stone
+        var shelf = saved_shelf(tabs[0])
+        shelf.play(stone, :ask(Question { first: Stretch.between(0, index) }))
+        tabs[0].store(:local, "shelf", json.encode(shelf), is_heard: false)
+        promised.push((3, stone.letters[..index + 1]))
+      }
+    }
+
+    shelf = saved_shelf(tabs[0])
+    for (number, letters) in promised {
+      stone = gallery.relics()[number - 1].stone
+      expect shelf.notebook_for(stone).recall(stone, letters) is not none
+    }
+  }
 }
