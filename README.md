@@ -36,7 +36,12 @@ selection, but he's asked about all of it. Long letters in the notebook's line a
 
 Seven stones were written by hand. From `?stone=8` on, a quarry invents a language from the number,
 so a link gives a friend the same stone. Its last stone leads round to stone 8. An address that names
-no stone opens the one that you last played, and then names it. Your notes are kept in your browser.
+no stone opens the one that you last played, and then names it.
+
+Your notes are kept in your browser. **Every move is saved, or a notice says that it isn't,** and each
+such move brings back a notice that you've dismissed. You can play on while storage is full, and the
+first move that finds room saves the earlier ones too. But if another tab saves before that, its notes
+are kept, and this tab's unsaved moves are lost.
 
 ## What a pencil mark does
 
@@ -143,6 +148,8 @@ These are **only tested**:
 - That what he says after a reading is his verdict, since showing one puts down the selection.
 - That a move keeps the rest of the save, and is made on the newest saved notes, even in a tab that
   missed a win.
+- That every move is saved or gets the notice, and that no saved move is lost, as two tabs play and
+  storage fills and empties.
 - That a read stone's link shows the laurels that its result shows, and that its words keep their
   paint even if it was read with a wrong mark, before marks counted.
 - That the stones stay the same, since links and saved notebooks depend on them. The gallery, the

@@ -1,5 +1,5 @@
 import json
-import test_tabs { BrowserTab, css, open_tab }
+import test_tabs { BrowserTab, css, open_tab, wait }
 import ./playing { ask, is_warned, solve_doorstep, write }
 import ./rules/question { Question, Stretch }
 import ./rules/shelf { Shelf }
@@ -33,6 +33,43 @@ test "once there's room, a stone that's read is saved beside another tab's notes
   expect tab.texts(css(".remark strong")) == ["Well read."]
   tab.click("The Well")
   expect tab.texts(css("#words .word")) == ["lu"]
+}
+
+test "moves that weren't saved stay in play, and are saved with the next once there's room" {
+  tab = open_tab("/")
+  tab.set_storage_full(true)
+  for _ in 0..2 { tab.click("Dig for a shard") }
+  wait(1m)
+  expect tab.count(css(".toast")) == 1 and is_warned(tab)
+  tab.set_storage_full(false)
+  tab.click("Dig for a shard")
+  expect not is_warned(tab)
+  tab.reload()
+  expect tab.texts(css("#words .word")) == ["tor", "selami", "kun"]
+}
+
+test "moves that weren't saved go as soon as another tab saves, and their notice stays" {
+  (tab, second) = (open_tab("/"), open_tab("/"))
+  tab.set_storage_full(true)
+  for _ in 0..2 { tab.click("Dig for a shard") }
+  tab.set_storage_full(false)
+  second.click("Dig for a shard")
+  expect tab.texts(css("#words .word")) == ["tor"] and is_warned(tab)
+}
+
+test "a save that's damaged or wiped while storage is full doesn't stop the saving for good" {
+  tab = open_tab("/")
+  tab.click("Dig for a shard")
+  tab.set_storage_full(true)
+  tab.click("Dig for a shard")
+  damage = each(none, some(`{"notebooks": 7`))
+  tab.store(:local, "shelf", damage, is_heard: each(true, false))
+  tab.click("Dig for a shard")
+  tab.set_storage_full(false)
+  tab.click("Dig for a shard")
+  expect not is_warned(tab) and tab.stored(:local, "shelf.unread") == damage
+  tab.reload()
+  expect tab.texts(css("#words .word")) == ["tor", "selami"]
 }
 
 type Side = left | right
