@@ -24,6 +24,45 @@ test "clicking both ends selects a stretch, but a drag after one click starts af
   expect covered(tab, "selected") == ["27-29"]
 }
 
+// Where a letter's middle is in the window.
+fn aim_at(tab: BrowserTab, at: Int) -> (F64, F64) {
+  box = tab.bounding_box(css(".letter:nth-child({at + 1})"))
+  (box.x + box.width / 2.0, box.y + box.height / 2.0)
+}
+
+// A hand doesn't follow the stone if that moves, as `select` does.
+fn move_mouse(tab: BrowserTab, to: (F64, F64)) {
+  page = tab.bounding_box(css("html"))
+  tab.point_at(css("html"), to.0 - page.x, to.1 - page.y)
+}
+
+fn drag_mouse(tab: BrowserTab, from: (F64, F64), to: (F64, F64)) {
+  move_mouse(tab, from)
+  tab.pointer_down()
+  move_mouse(tab, to)
+  tab.pointer_up()
+}
+
+test "after a long selection, a level drag stays in its row" {
+  (width, height, last, above) =
+    each((1920, 1080, 103, 0.0), (1280, 1024, 79, 0.0), (1024, 768, 29, 6.0))
+  tab = open_tab("/?stone=7")
+  tab.resize(width, height)
+  select(tab, 0, last)
+  (x, y) = aim_at(tab, 36)
+  drag_mouse(tab, (x, y - above), (aim_at(tab, 40).0, y - above))
+  expect tab.texts(css(".rubbing")) == ["kadur"]
+}
+
+test "after a long selection, a click that slips by a pixel selects one letter" {
+  tab = open_tab("/?stone=7")
+  tab.resize(1920, 1080)
+  select(tab, 0, 103)
+  (x, y) = aim_at(tab, 38)
+  drag_mouse(tab, (x, y), (x + 1.0, y))
+  expect tab.texts(css(".rubbing")) == ["d"]
+}
+
 test "a touch that's interrupted leaves the selection as it was" {
   tab = open_tab("/")
   select(tab, 0, 2)
