@@ -1,6 +1,6 @@
 import test_tabs { BrowserTab, css, open_tab }
 import ../commands { Command }
-import ../playing { ask, covered, point_at, position, select }
+import ../playing { aim_at, ask, covered, move_mouse, point_at, position, select }
 
 with test_tabs
 
@@ -22,18 +22,6 @@ test "clicking both ends selects a stretch, but a drag after one click starts af
   select(tab, 0, 0)
   select(tab, 27, 29)
   expect covered(tab, "selected") == ["27-29"]
-}
-
-// Where a letter's middle is in the window.
-fn aim_at(tab: BrowserTab, at: Int) -> (F64, F64) {
-  box = tab.bounding_box(css(".letter:nth-child({at + 1})"))
-  (box.x + box.width / 2.0, box.y + box.height / 2.0)
-}
-
-// A hand doesn't follow the stone if that moves, as `select` does.
-fn move_mouse(tab: BrowserTab, to: (F64, F64)) {
-  page = tab.bounding_box(css("html"))
-  tab.point_at(css("html"), to.0 - page.x, to.1 - page.y)
 }
 
 fn drag_mouse(tab: BrowserTab, from: (F64, F64), to: (F64, F64)) {

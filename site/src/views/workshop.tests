@@ -1,5 +1,5 @@
 import test_tabs { BoundingBox, BrowserTab, css, open_blank_tab }
-import ../playing { ask, bench_line, flagged, select, shelf_of, splice }
+import ../playing { aim_at, ask, bench_line, flagged, move_mouse, select, shelf_of, splice }
 import ../rules/notebook { Notebook }
 import ../stones/gallery
 
@@ -127,4 +127,34 @@ test "on a phone the bench is in view with the stone, is small, and hides no let
   }
 
   expect seen.size == 104
+}
+
+test "in any window, the stone stays still under a drag, whatever the bench holds before or after" {
+  set_time_limit(180s)
+  (width, height) = each((1920, 1080), (1366, 768), (1024, 768), (800, 1000), (390, 844))
+  tab = open_blank_tab()
+  tab.resize(width, height)
+  tab.set_reduced_motion(true)
+  each(Scene.greeting, Scene.long_splice, Scene.warned_no).set(tab)
+
+  // At the foot of the page, a bench that shrinks could pull the page down.
+  for scroll in [2000.0, -2000.0] {
+    tab.scroll_by(css(".bench"), 0.0, scroll)
+    (stone, bench) = (tab.bounding_box(css(".stone")), tab.bounding_box(css(".bench")))
+    letters = tab.bounding_boxes(css(".letter"))
+    in_view = List
+      .filled_by(letters.size, at => at)
+      .filter(at => is_within(letters[at], width, height) and not letters[at].overlaps(bench))
+    (first, last) = (in_view[0], in_view[in_view.size - 1])
+    (from, to) = (aim_at(tab, first), aim_at(tab, last))
+    move_mouse(tab, from)
+    tab.pointer_down()
+    expect tab.bounding_box(css(".stone")) == stone
+    move_mouse(tab, to)
+    expect tab.bounding_box(css(".stone")) == stone
+    tab.pointer_up()
+    expect tab.bounding_box(css(".stone")) == stone
+    expect tab.texts(css(".rubbing:not(.held)"))
+      == [gallery.relics()[6].stone.letters[first..last + 1]]
+  }
 }
