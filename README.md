@@ -30,6 +30,8 @@ affair.
 "How to play", on the page, lists the keys. A disabled button's key does nothing, and none is heard
 while the focus is in the top bar.
 
+The stone stays still as you select, in any window, however the bench grows or shrinks.
+
 On a phone of 360 by 640 or more, upright or on its side, the bench stays in view while the stone
 scrolls behind it, and covers at most a third of the window. It shows just the start of a long
 selection, but he's asked about all of it. Long letters in the notebook's line are cut short too.
@@ -168,7 +170,8 @@ These are **only tested**:
   tried with a screen reader. The speed of a drag after 200 questions was only measured by hand.
 - All that the page draws and does: selecting by mouse, touch and keys, the layout, saving, and links.
   Generated games are compared with a plain model, both in the notebook and on the page. The bench is
-  measured at 390 by 844 and 360 by 640, both ways up.
+  measured at 390 by 844 and 360 by 640, both ways up. That the stone stays still is measured in five
+  windows, and with a scroll bar that takes up room it was only tried by hand.
 
 ## Limits
 

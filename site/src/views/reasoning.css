@@ -3,7 +3,7 @@
 .reasoning:not(:empty) { margin-top: 0.15rem; padding-inline: 0.4rem; border-radius: 0.2rem; background: var(--paper); color: var(--ink) }
 .ancient { font-size: 0.9em; letter-spacing: 0.05em; line-height: 1 }
 
-/* Its room is kept here, or the stone would shift under a drag as the line came and went. */
+/* Its room is kept here, or the bench would grow and shrink under a drag as the line came and went. */
 @media (width > 1000px) {
   .reasoning { min-height: 1lh; margin-top: 0.15rem }
 }
