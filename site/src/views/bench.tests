@@ -37,6 +37,24 @@ test "a splice is read as one run, and can be brought back from the notebook" {
   expect tab.count(css(".rubbing")) == 0
 }
 
+test "a listed word, or an answer about one stretch, can be the second half of a splice" {
+  tab = open_doorstep_listing(["tor", "kun"])
+  select(tab, 0, 2)
+  for button in ["Splice", "Select tor", "Select kun"] { tab.click(button) }
+  expect tab.texts(css(".rubbing")) == ["tor", "kun"]
+  tab.click("Ask him")
+  expect tab.texts(css(".answer")) == ["tor+kun yes"]
+  tab.click("Select kun")
+  expect tab.texts(css(".rubbing")) == ["kun"]
+  tab.click("Ask him")
+  select(tab, 21, 23)
+  for button in ["Splice", "kun yes"] { tab.click(button) }
+  expect tab.texts(css(".rubbing")) == ["ami", "kun"]
+  tab.click("tor+kun yes")
+  expect tab.texts(css(".rubbing")) == ["tor", "kun"]
+  expect tab.texts(css("#cost")) == ["2 questions"]
+}
+
 test "two tabs write in the same notebook" {
   (one, other) = (open_tab("/"), open_tab("/"))
   select(one, 0, 2)
