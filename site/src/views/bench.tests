@@ -1,5 +1,9 @@
-import test_tabs { BrowserTab, css, open_tab }
-import ../playing { ask, covered, open_doorstep_listing, select, solve_doorstep, write }
+import test_tabs { BrowserTab, css, open_blank_tab, open_tab }
+import ../playing {
+  ask, covered, doorstep_shelf, open_doorstep_listing, select, solve_doorstep, write,
+}
+import ../rules/notebook { Notebook }
+import ../rules/question { Question, Stretch }
 
 with test_tabs
 
@@ -241,4 +245,61 @@ test "whatever is in hand when a reading is shown, what he says next is his verd
     css(".remark"),
     if is_right { "Well read." } else { "No. That isn't where the spaces go." },
   )
+}
+
+// The ways to choose letters. The one with no button is on the stone.
+table Pick     | button: Str   | letters: Str {
+  stone        | ""            | "sel"
+  word         | "Select kun"  | "kun"
+  answer       | "ami yes"     | "ami"
+  whole_splice | "tor+kun yes" | "tor kun"
+}
+
+type Act = pick(Pick) | splice | ask
+type Acts = List<Act> where it.size <= 6
+
+test "however a second half is chosen, the first stays from pressing Splice until he's asked" (
+  first: Pick,
+  acts: Acts,
+) {
+  set_time_limit(120s)
+  spliced = Question { first: Stretch.between(0, 2), second: Stretch.between(9, 11) }
+  var notes = Notebook { questions: [Question { first: Stretch.between(6, 8) }, spliced] }
+  notes.pencil.write("kun")
+  tab = open_blank_tab()
+  tab.store(:local, "shelf", doorstep_shelf(notes))
+  tab.visit("/")
+
+  // `is_old` is for a splice that was taken whole from his answers, which the stone never adds to.
+  var held: Text? = none, chosen: Text? = none, is_splicing = false, is_old = false
+  for act in [Act.pick(first), Act.splice] + acts {
+    match act {
+      :pick(pick) => {
+        if pick == :stone {
+          Run { one_end: 1, other_end: 1 }.select(tab)
+        } else {
+          tab.click(pick.button)
+        }
+
+        if pick == :stone and is_old { is_splicing = false }
+        if not is_splicing { held = none }
+        (one, other) = pick.letters.cut(' ')
+        is_old = other is not none
+        if is_old { held = one }
+        chosen = other else one
+      }
+      :splice => {
+        tab.click("Splice")
+        is_splicing = held is none
+        is_old = false
+        if is_splicing { held = chosen.take() } else { chosen = held.take() }
+      }
+      :ask => if chosen is not none {
+        tab.click("Ask him")
+        is_splicing = false
+      }
+    }
+
+    expect tab.texts(css(".rubbing")) == [held, chosen].filter_map(half => half)
+  }
 }
