@@ -15,7 +15,9 @@ been tried only in Chromium.
 ## How to play
 
 1. **Select** letters by dragging, or by tapping the first and the last. Their repeats are outlined.
-   **Splice** holds that stretch, so that you can join a second one to it.
+   **Splice** holds that stretch, so that you can join a second one to it. Until you ask, clicking a
+   listed word or an answer about one stretch makes that the second half. Clicking an answer about a
+   splice selects the whole splice.
 2. **Ask him.** A yes may mean one word or several. Asking about the same letters again is free.
 3. **Write down** a word, and spaces shoulder in around it. The **pencil** marks a gap, and no word
    is laid across a mark, unless that's the only way for your words to cover the stone. **Clear** puts

@@ -108,6 +108,7 @@ fn change<R: Owned>(make_change: pure fn(edit Shelf, Stone) -> R) -> R {
     it.keep_place(played_number, is_quarried)
     make_change(edit it, played)
   })
+
   if @saved.has_failed { warn_of_unsaved_move() } else { warn_of_unsaved_move.stop() }
   outcome
 }

@@ -2,9 +2,10 @@
 import ./question { Question, Stretch }
 
 // One tap leaves a stretch open, for a second tap to end. Once a splice has been asked about it's
-// spent, so that the next question isn't a splice by accident. While the pencil is in hand, nothing
-// is selected.
-type Phase = open | closed | spent | penciling
+// spent, so that the next question isn't a splice by accident. An old splice that's chosen in the
+// middle of a new one is recalled: the stone starts afresh from it too, but the notebook can still
+// replace its second half. While the pencil is in hand, nothing is selected.
+type Phase = open | closed | spent | recalled | penciling
 
 pub type Selection {
   // The first half of a splice.
@@ -31,7 +32,7 @@ pub fn Selection.toggle_pencil(edit self) {
 }
 
 pub fn Selection.sweep(edit self, start: Size, end: Size) {
-  if @phase == :spent { @held = none }
+  if @phase is :spent | :recalled { @held = none }
   @stretch = Stretch.between(start, end)
   @phase = :closed
 }
@@ -43,6 +44,18 @@ pub fn Selection.tap(edit self, at: Size) {
   } else {
     @sweep(at, at)
     @phase = :open
+  }
+}
+
+// Takes a word or an answer from the notebook. From Splice until he's asked, one stretch becomes
+// the second half.
+pub fn Selection.choose(edit self, question: Question) {
+  if @held is none or @phase == :spent {
+    self = Selection.asked(question)
+  } else if question.second is none {
+    self = Selection { held: @held, stretch: question.first }
+  } else {
+    self = Selection { ..Selection.asked(question), phase: :recalled }
   }
 }
 

@@ -41,9 +41,9 @@ pub view Workshop() {
       if game.solved_relic is some(relic) {
         <Translation relic={relic}/>
       } else {
-        <WordList on.choose={@selection = Selection.asked(value)}/>
+        <WordList on.choose={@selection.choose(value)}/>
       }
-      <Answers on.choose={@selection = Selection.asked(value)}/>
+      <Answers on.choose={@selection.choose(value)}/>
       <Score/>
     </aside>
   </main>
