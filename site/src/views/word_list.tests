@@ -1,4 +1,4 @@
-import test_tabs { css, open_tab, wait }
+import test_tabs { BrowserTab, css, open_tab, wait }
 import ../playing { ask, open_doorstep_listing, select, spacing, splice, write }
 
 with test_tabs
@@ -127,6 +127,21 @@ test "when no word is missing, a shard bears out a listed one at the usual price
   expect tab.has_text(css(".toast"), "You have every real word already.")
   expect tab.texts(css("#words li", showing: "shard")) == ["tor ×2 found on a shard"]
   expect tab.count(css("#words li")) == 5 and tab.texts(css("#cost")) == ["3 questions"]
+}
+
+fn says_none_is_missing(tab: BrowserTab) -> Bool {
+  tab.is_visible("You have every real word already. Erase any that don't belong.")
+}
+
+test "a dig's message goes at once when a word is erased, or another stone is chosen" {
+  tab = open_doorstep_listing(["tor", "selami", "kun", "ami", "sel"])
+  for button in ["Erase sel", "Erase kun", "The Well"] {
+    if button == "The Well" { write(tab, 9, 11) }
+    tab.click("Dig for a shard")
+    expect says_none_is_missing(tab)
+    tab.click(button)
+    expect not says_none_is_missing(tab)
+  }
 }
 
 test "shards alone will read any stone, for one laurel, and a dig after the last is free" {
