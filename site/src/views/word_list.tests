@@ -1,5 +1,8 @@
+import json
 import test_tabs { BrowserTab, css, open_tab, wait }
 import ../playing { ask, open_doorstep_listing, select, spacing, splice, write }
+import ../rules/notebook { Notebook }
+import ../stones/gallery
 
 with test_tabs
 
@@ -142,6 +145,65 @@ test "a dig's message goes at once when a word is erased, or another stone is ch
     tab.click(button)
     expect not says_none_is_missing(tab)
   }
+}
+
+// What can follow a dig. Steps with a capital are buttons, and the others are keys.
+table Sequel     | steps: Str                            | ends_message: Bool {
+  ask            | "shift+right,a"                       | false
+  write          | "shift+right,w"                       | false
+  mark           | "p,space"                             | false
+  read           | "Show him your reading"               | false
+  keep_notes     | "Start this stone over,Keep my notes" | false
+  start_over     | "Start this stone over,Start over"    | true
+  erase_real     | "Erase kun"                           | true
+  erase_false    | "Erase elam"                          | true
+  erase_newer    | "shift+right,w,Erase to"              | true
+  gallery        | "The Well"                            | true
+  quarry         | "The Quarry"                          | true
+  next_stone     | "Show him your reading,Next stone"    | true
+  there_and_back | "The Well,The Doorstep"               | true
+}
+
+fn Sequel.follow_in(self, tab: BrowserTab) {
+  for step in @steps.split(',') {
+    if step[0] is 'A'..='Z' { tab.click(step) } else { tab.press_in(css("#inscription"), step) }
+  }
+}
+
+fn open_and_dig_twice() -> BrowserTab {
+  tab = open_doorstep_listing(["tor", "selami", "kun", "ami", "elam"])
+  for _ in 0..2 { tab.click("Dig for a shard") }
+  expect says_none_is_missing(tab)
+  tab
+}
+
+test "a dig's message lasts five seconds, unless its stone is left or any word leaves the list" {
+  sequel = each(Sequel.all)
+  tab = open_and_dig_twice()
+  sequel.follow_in(tab)
+  expect says_none_is_missing(tab) != sequel.ends_message
+  wait(5s)
+  expect not says_none_is_missing(tab)
+}
+
+test "a dig's message goes when another tab takes a word from the list" {
+  tab = open_and_dig_twice()
+  each(Sequel.start_over, Sequel.erase_real, Sequel.erase_false).follow_in(open_tab("/"))
+  expect not says_none_is_missing(tab)
+}
+
+test "a dig's message goes when Back or Forward leaves the stone, even for one with those words" {
+  tab = open_tab("/?stone=2")
+  var notes = Notebook {}
+  for word in ["tor", "selami", "kun", "ami"] { notes.pencil.write(word) }
+  filed = [0, 1].map(at => `"` + gallery.relics()[at].stone.letters + `": ` + json.encode(notes))
+  tab.store(:local, "shelf", `{"notebooks": {` + filed.join(", ") + "}}")
+  for link in ["The Doorstep", "The Well"] { tab.click(link) }
+  tab.back()
+  tab.click("Dig for a shard")
+  expect says_none_is_missing(tab)
+  if each(true, false) { tab.back() } else { tab.forward() }
+  expect not says_none_is_missing(tab)
 }
 
 test "shards alone will read any stone, for one laurel, and a dig after the last is free" {
