@@ -26,8 +26,9 @@ been tried only in Chromium.
 
 Fewer questions earn more laurels. If you're stuck, a shard gives one real word for three questions.
 If you've listed them all already, it bears one out at the same price, since a free dig would tell
-you that none is missing. Starting over wipes the count with the notes, so the laurels are your own
-affair.
+you that none is missing. The message that says so goes after five seconds, or at once if you leave the
+stone, start over or erase any word, real or not. Starting over wipes the count with the notes, so the
+laurels are your own affair.
 
 "How to play", on the page, lists the keys. A disabled button's key does nothing, and none is heard
 while the focus is in the top bar.

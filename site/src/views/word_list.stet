@@ -44,8 +44,29 @@ pub view WordList(on.choose: Question) {
 }
 
 fn dig() {
-  if not game.dig() {
-    toasts.show("You have every real word already. Erase any that don't belong.")
+  if not game.dig() { say_none_is_missing() }
+}
+
+// Only a toast that has a button goes when it's stopped, as the loser of a race is.
+action say_none_is_missing() {
+  restart if running
+
+  message = "You have every real word already. Erase any that don't belong."
+  await race(
+    () => {
+      _ = await toasts.show_with_button(message, "OK", duration: 5s)
+    },
+    () => await wait_to_leave_or_erase(),
+  )
+}
+
+// Any word counts, since a message that outlasted only the false ones would give them away.
+fn wait_to_leave_or_erase() {
+  number = copy game.number
+  loop {
+    listed = game.notes.pencil.words()
+    await until game.number != number or game.notes.pencil.words() != listed
+    if game.number != number or listed.any(word => not game.notes.pencil.has(word)) { return }
   }
 }
 
