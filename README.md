@@ -119,7 +119,7 @@ that crashes or never ends.
 - **A word's note** says "he said yes", "he said no" or "not asked" only if that's so. It says "split
   by your marks" only if the marks aren't set aside and every appearance of the word has one inside
   it, and never says "crowded out" of such a word. That a word which is laid nowhere gets one of those
-  two is only tested.
+  two is only tested, as is that the page works out the notes without the marks that are set aside.
 - **What the notebook works out is never wrong,** so long as its shards are real words, which every
   move keeps true. "Must be" is what he would say, no real word is "ruled out" or "more than one
   word", and the true reading gets no warning. Each of those, and an answer's flag, is found exactly

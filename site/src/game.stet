@@ -41,6 +41,7 @@ pub live vocabulary_size = @relic.stone.vocabulary_size()
 pub live notes = @saved.value.notebook_for(@relic.stone)
 pub live pieces = @notes.pieces(@relic.stone)
 pub live are_marks_set_aside = @notes.sets_marks_aside(@relic.stone)
+live marks_in_force = @notes.marks_in_force(@relic.stone)
 pub live answers = @notes.answers(@relic.stone)
 pub live findings = Findings(@notes, @relic.stone)
 pub live stage = @notes.stage(@relic.stone)
@@ -119,7 +120,7 @@ fn play(move: Move) { change((it, stone) => it.play(stone, move)) }
 pub fn recall(question: Question) -> Bool? { @notes.recall(@relic.stone, question.on(@letters)) }
 
 pub fn evidence_on(word: Str) -> Evidence {
-  evidence.evidence_on(word, @pieces, @notes, @relic.stone)
+  evidence.evidence_on(word, @pieces, @marks_in_force, @notes, @relic.stone)
 }
 
 pub fn ask(question: Question) { play(:ask(question)) }

@@ -40,7 +40,15 @@ pub fn uses_of(word: Str, pieces: [Piece]) -> Int {
   pieces.count(piece => piece.is_word and piece.text == word)
 }
 
-pub fn evidence_on(word: Str, pieces: [Piece], notes: Notebook, stone: Stone) -> Evidence {
+// The pieces and the marks in force are slow to find, so the caller does that once for all the
+// words.
+pub fn evidence_on(
+  word: Str,
+  pieces: [Piece],
+  marks: [Size],
+  notes: Notebook,
+  stone: Stone,
+) -> Evidence {
   // A note never puts words in his mouth, and never hides that he said no.
   claim (result == :on_shard) == any shard in notes.shards { shard == word }
   claim if result == :accepted { notes.has_asked(stone, word) and stone.can_divide(word) }
@@ -60,8 +68,7 @@ pub fn evidence_on(word: Str, pieces: [Piece], notes: Notebook, stone: Stone) ->
 
   // A word that's laid nowhere is put down to the marks just when they leave it no place.
   claim if result is :split | :unused {
-    uses_of(word, pieces) == 0
-      and (result == :split) == is_always_split(word, notes.marks_in_force(stone), stone.letters)
+    uses_of(word, pieces) == 0 and (result == :split) == is_always_split(word, marks, stone.letters)
   }
 
   if notes.shards.any(shard => shard == word) { return :on_shard }
@@ -74,7 +81,7 @@ pub fn evidence_on(word: Str, pieces: [Piece], notes: Notebook, stone: Stone) ->
   if findings.is_several_words(word) { return :several_words }
   if divides(notes.pencil.words().filter(other => other != word), word) { return :compound }
   match uses_of(word, pieces) {
-    0 if is_always_split(word, notes.marks_in_force(stone), stone.letters) => :split
+    0 if is_always_split(word, marks, stone.letters) => :split
     0 => :unused
     1 => :used_once
     else => if answer == true { :accepted } else { :unasked }
@@ -92,6 +99,6 @@ pub proof fn marks_set_aside_leave_no_trace(
   require identical(unmarked, Notebook { ..marked, pencil: Pencil { ..marked.pencil, marks: [] } })
   claim marked.pieces(stone) == unmarked.pieces(stone)
   claim marked.stage(stone) == unmarked.stage(stone)
-  claim evidence_on(word, marked.pieces(stone), marked, stone)
-    == evidence_on(word, unmarked.pieces(stone), unmarked, stone)
+  claim evidence_on(word, marked.pieces(stone), marked.marks_in_force(stone), marked, stone)
+    == evidence_on(word, unmarked.pieces(stone), [], unmarked, stone)
 }

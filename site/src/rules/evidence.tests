@@ -7,7 +7,7 @@ fn expect_no_doubts(relic: Relic) {
   for gloss in relic.glosses() { notes.pencil.write(gloss.word) }
   pieces = notes.pieces(relic.stone)
   for word in notes.pencil.words() {
-    expect not evidence_on(word, pieces, notes, relic.stone).is_against()
+    expect not evidence_on(word, pieces, [], notes, relic.stone).is_against()
     expect uses_of(word, pieces) == relic.glosses().count(gloss => gloss.word == word)
   }
 }

@@ -26,8 +26,8 @@ pub proof fn keeps_its_secret(one: Stone, other: Stone, notes: Notebook, word: S
   claim notes.stage(one) == notes.stage(other)
   claim notes.wrong_readings(one) == notes.wrong_readings(other)
   claim notes.cost(one) == notes.cost(other)
-  claim evidence_on(word, notes.pieces(one), notes, one)
-    == evidence_on(word, notes.pieces(other), notes, other)
+  claim evidence_on(word, notes.pieces(one), notes.marks_in_force(one), notes, one)
+    == evidence_on(word, notes.pieces(other), notes.marks_in_force(other), notes, other)
 }
 
 data Dig { found: Text?, is_free: Bool }

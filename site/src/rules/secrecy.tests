@@ -5,7 +5,9 @@ const doorstep = Stone(["tor", "selami", "kun", "selami", "kun", "ami", "ami", "
 const twin = Stone(["tor", "sel", "amikun", "sel", "amikun", "ami", "ami", "tor"])
 
 fn note_on(word: Str, notes: Notebook, stone: Stone) -> Text {
-  evidence.note_for(evidence_on(word, notes.pieces(stone), notes, stone))
+  evidence.note_for(
+    evidence_on(word, notes.pieces(stone), notes.marks_in_force(stone), notes, stone)
+  )
 }
 
 test "the right list looks just like a wrong one, until a question or a reading is paid for" {

@@ -23,9 +23,15 @@ pub proof fn must_be_is_what_he_says(stone: Stone, notes: Notebook, letters: Str
   }
 }
 
-pub proof fn no_real_word_is_doubted(stone: Stone, notes: Notebook, word: Text, pieces: [Piece]) {
+pub proof fn no_real_word_is_doubted(
+  stone: Stone,
+  notes: Notebook,
+  word: Text,
+  pieces: [Piece],
+  marks: [Size],
+) {
   require notes.has_real_shards(stone) and stone.knows(word)
-  claim if evidence_on(word, pieces, notes, stone) returns evidence {
+  claim if evidence_on(word, pieces, marks, notes, stone) returns evidence {
     evidence is not (:ruled_out(_) | :several_words)
   }
 
