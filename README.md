@@ -17,7 +17,8 @@ been tried only in Chromium.
 1. **Select** letters by dragging, or by tapping the first and the last. Their repeats are outlined.
    **Splice** holds that stretch, so that you can join a second one to it. Until you ask, clicking a
    listed word or an answer about one stretch makes that the second half. Clicking an answer about a
-   splice selects the whole splice.
+   splice selects the whole splice. After that, a drag starts afresh, but a clicked word still replaces
+   the second half if you've pressed Splice and not asked since.
 2. **Ask him.** A yes may mean one word or several. Asking about the same letters again is free.
 3. **Write down** a word, and spaces shoulder in around it. The **pencil** marks a gap, and no word
    is laid across a mark, unless that's the only way for your words to cover the stone. **Clear** puts
@@ -50,8 +51,9 @@ are kept, and this tab's unsaved moves are lost.
 
 ## What a pencil mark does
 
-A listed word may begin or end at a mark, but isn't laid across one. Of the spacings that this leaves,
-the stone takes the one with the fewest loose letters, and then the longest word at the earliest place.
+A listed word may begin or end at a mark, but isn't laid across one unless the marks are set aside
+(below). Of the spacings that this leaves, the stone takes the one with the fewest loose letters, and
+then the longest word at the earliest place.
 The × counts, their notes, the loose letters and your reading all follow that spacing. A mark is free,
 and rubbing it out brings back the spacing that you'd have had without it.
 
@@ -145,7 +147,7 @@ Two things about the page are **checked as it's built**:
   covers functions, so it wouldn't stop a stone from being shared as a public constant.
 - Starting over is proved to follow a yes in a dialog, by Stet's experimental model of pages. It and
   the moves are all that can change a notebook on the shelf, but no claim stops game.stet from
-  replacing the whole shelf.
+  replacing the whole shelf, as it does to take another tab's notes after a failed save.
 
 These are **only tested**:
 
@@ -155,6 +157,7 @@ These are **only tested**:
   missed a win.
 - That every move is saved or gets the notice, and that no saved move is lost, as two tabs play and
   storage fills and empties.
+- Which half of a splice a click fills, and when a dig's message goes.
 - That a read stone's link shows the laurels that its result shows, and that its words keep their
   paint even if it was read with a wrong mark, before marks counted.
 - That the stones stay the same, since links and saved notebooks depend on them. The gallery, the

@@ -5,7 +5,7 @@ import json { Json }
 pub data Entry { key word: Text, pigment: Size }
 pub Entry is Json
 
-// A mark is the position of the letter after it. No word is laid across one.
+// A mark is the position of the letter after it. No word is laid across one that's in force.
 pub data Pencil { entries: List<Entry> = [], marks: List<Size> = [] }
 pub Pencil is Json
 
