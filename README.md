@@ -195,6 +195,11 @@ These are **only tested**:
 - A save that was damaged from outside isn't mended. A repeated word or question is listed twice,
   and the question counts twice. One unreadable notebook opens all of them empty, without a word,
   though the browser keeps the old text.
+- A pencil stroke that's let go off the stone marks the nearest gap.
+- The keyboard's cursor can go out of sight, as on the King's Stele at 500 by 800.
+- A screen reader isn't told of marks or spaces.
+- In a window 320 pixels high or less, the bench can start below the window.
+- On a phone, the notice of an unsaved move covers the bench's buttons until it's dismissed.
 
 ## The code
 
