@@ -1,13 +1,11 @@
 import json { Json }
 import test_tabs { BrowserTab, css, open_tab, wait }
+import ./fixtures { about, listing, relic_at, spliced }
 import ./playing {
   ask, doorstep_shelf, is_warned, open_doorstep_listing, position, select, shelf_of, solve_doorstep,
 }
 import ./rules/notebook { Notebook }
-import ./rules/question { Question, Stretch }
 import ./rules/stone { Stone }
-import ./stones/gallery
-import ./stones/quarry
 import ./stones/relic { Relic }
 
 with test_tabs
@@ -15,8 +13,6 @@ with test_tabs
 const title = "hgroup h2"
 const first_release_shelf: Str = embed "samples/first_shelf.json"
 const unscreened_shelf: Str = embed "samples/unscreened_shelf.json"
-
-fn relic_at(number: Int) -> Relic { gallery.relics().get(number - 1) else quarry.dig_up(number) }
 
 test "an address that names no stone opens the doorstep" {
   tab = open_tab(
@@ -49,7 +45,7 @@ test "notes that the first release saved still open beside their stones" {
 
 test "a number whose stone was offensive opens its new one, and the same after a reload" {
   number = each(241, 311, 415, 561, 1485, 2494)
-  carved = "The inscription: {quarry.dig_up(number).stone.letters}"
+  carved = "The inscription: {relic_at(number).stone.letters}"
   tab = open_tab("/?stone={number}")
   expect tab.name_of(css("#inscription")) == carved
   tab.reload()
@@ -90,7 +86,7 @@ test "every link that leads on opens the stone after this one" {
     (9223372036854775806, 8),
   )
   relic = relic_at(number)
-  won = Notebook { readings_shown: [relic.glosses().map(gloss => gloss.word)] }
+  won = Notebook { readings_shown: [relic.words()] }
   tab = open_tab("/?stone={number}")
   tab.store(:local, "shelf", shelf_of(relic.stone.letters, won))
   tab.click(if number < 8 { "Next stone" } else { each("Next stone", "Try another") })
@@ -223,10 +219,10 @@ fn PageMove.make_in(self, tab: BrowserTab) {
 
 test "no move changes the notes of a stone that's been read, whatever its tab had drawn" {
   move = each(PageMove.all)
-  var won = Notebook { readings_shown: [gallery.relics()[0].glosses().map(gloss => gloss.word)] }
 
   // The second word is laid in place of two real ones, so this list is a wrong reading.
-  for word in ["tor", "selamikun", "selami", "kun", "ami"] { won.pencil.write(word) }
+  notes = listing(["tor", "selamikun", "selami", "kun", "ami"])
+  won = Notebook { ..notes, readings_shown: [relic_at(1).words()] }
   tab = open_doorstep_listing(won.pencil.words())
   tab.store(:local, "shelf", doorstep_shelf(won), is_heard: false)
   move.make_in(tab)
@@ -250,22 +246,20 @@ test "a question stays with its stone while others are played" {
 data Save { notebooks: Map<Text, Notebook>, last_quarried: Int? = none }
 Save is Json
 
-fn about(from: Size, to: Size) -> Question { Question { first: Stretch { from, to } } }
-
 // There's a note of every kind, and every move can be made.
 fn full_notebook(relic: Relic) -> Notebook {
-  var notes = Notebook { questions: [about(4, 9)], readings_shown: [[relic.stone.letters]] }
+  var notes = Notebook { questions: [about(4, 8)], readings_shown: [[relic.stone.letters]] }
   _ = notes.dig(relic.stone)
-  for gloss in relic.glosses() { notes.pencil.write(gloss.word) }
+  for word in relic.words() { notes.pencil.write(word) }
   notes.pencil.write("tor")
-  notes.pencil.toggle_mark(relic.glosses()[0].word.size)
+  notes.pencil.toggle_mark(relic.words()[0].size)
   notes
 }
 
 fn PageMove.make_on(self, edit notes: Notebook, stone: Stone) {
   match self {
-    :ask => _ = notes.ask(stone, about(0, 2))
-    :splice => _ = notes.ask(stone, Question { ..about(0, 1), second: about(1, 2).first })
+    :ask => _ = notes.ask(stone, about(0, 1))
+    :splice => _ = notes.ask(stone, spliced(about(0, 0), about(1, 1)))
     :write => notes.pencil.write(stone.letters[..2])
     :mark => notes.pencil.toggle_mark(1)
     :erase => notes.pencil.erase("tor")

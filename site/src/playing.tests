@@ -5,12 +5,12 @@
 //     20  N A M I A M I T O R
 import json
 import test_tabs { BrowserTab, css, open_blank_tab }
+import ./fixtures { listing }
 import ./rules/notebook { Notebook }
 
 // Starts from saved notes, which is much quicker than writing each word.
-pub fn open_doorstep_listing(words: [Str]) -> BrowserTab {
-  var notes = Notebook {}
-  for word in words { notes.pencil.write(word) }
+pub fn open_doorstep_listing(words: [Text]) -> BrowserTab {
+  notes = listing(words)
   tab = open_blank_tab()
   tab.store(:local, "shelf", doorstep_shelf(notes))
   tab.visit("/")

@@ -1,9 +1,8 @@
 import json
 import test_tabs { BrowserTab, css, open_tab, wait }
+import ./fixtures { about, relic_at }
 import ./playing { ask, is_warned, solve_doorstep, write }
-import ./rules/question { Question, Stretch }
 import ./rules/shelf { Shelf }
-import ./stones/gallery
 
 with test_tabs
 
@@ -110,9 +109,9 @@ test "whatever two tabs do as storage fills and empties, a move is saved for goo
         for tab in tabs { tab.set_storage_full(is_full) }
       }
       :unheard => {
-        stone = gallery.relics()[2].stone
+        stone = relic_at(3).stone
         var shelf = saved_shelf(tabs[0])
-        shelf.play(stone, :ask(Question { first: Stretch.between(0, index) }))
+        shelf.play(stone, :ask(about(0, index)))
         tabs[0].store(:local, "shelf", json.encode(shelf), is_heard: false)
         promised.push((3, stone.letters[..index + 1]))
       }
@@ -120,7 +119,7 @@ test "whatever two tabs do as storage fills and empties, a move is saved for goo
 
     shelf = saved_shelf(tabs[0])
     for (number, letters) in promised {
-      stone = gallery.relics()[number - 1].stone
+      stone = relic_at(number).stone
       expect shelf.notebook_for(stone).recall(stone, letters) is not none
     }
   }

@@ -1,14 +1,14 @@
+import ../fixtures { listing }
 import ../stones/gallery
 import ../stones/quarry
 import ../stones/relic { Relic }
 
 fn expect_no_doubts(relic: Relic) {
-  var notes = Notebook {}
-  for gloss in relic.glosses() { notes.pencil.write(gloss.word) }
+  notes = listing(relic.words())
   pieces = notes.pieces(relic.stone)
   for word in notes.pencil.words() {
     expect not evidence_on(word, pieces, [], notes, relic.stone).is_against()
-    expect uses_of(word, pieces) == relic.glosses().count(gloss => gloss.word == word)
+    expect uses_of(word, pieces) == relic.words().count(other => other == word)
   }
 }
 

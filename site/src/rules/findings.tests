@@ -1,10 +1,11 @@
+import ../fixtures { about }
 import ./question { Question, Stretch }
 
 const doorstep = Stone(["tor", "selami", "kun", "selami", "kun", "ami", "ami", "tor"])
 
 // Only the letters and what he said of them matter here, so every answer has the same question.
 fn heard(yeses: [Text], noes: [Text]) -> Findings {
-  question = Question { first: Stretch { from: 0, to: 1 } }
+  question = about(0, 0)
   answers = (yeses + noes).map(letters => Answer { question, letters, is_yes: yeses.has(letters) })
   Findings { answers, shards: [] }
 }

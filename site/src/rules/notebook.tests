@@ -1,30 +1,18 @@
-import ./question { Stretch }
+import ../fixtures { about, listing, spliced }
 
 // Its letters are katorkalutorkaluka.
 const sample = Stone(["ka", "tor", "kalu", "tor", "kalu", "ka"])
 
-fn about(from: Size, to: Size) -> Question { Question { first: Stretch { from, to } } }
-
-fn spliced(first: Question, second: Question) -> Question {
-  Question { ..first, second: second.first }
-}
-
-fn listing(words: [Str]) -> Notebook {
-  var notebook = Notebook {}
-  for word in words { notebook.pencil.write(word) }
-  notebook
-}
-
 test "a word may run across a splice, whose order matters" {
   var notebook = Notebook {}
-  expect notebook.ask(sample, spliced(about(0, 2), about(7, 9))).is_yes
-  expect not notebook.ask(sample, spliced(about(7, 9), about(0, 2))).is_yes
+  expect notebook.ask(sample, spliced(about(0, 1), about(7, 8))).is_yes
+  expect not notebook.ask(sample, spliced(about(7, 8), about(0, 1))).is_yes
   expect notebook.answers(sample).map(answer => answer.letters) == ["kalu", "luka"]
 }
 
 test "the same letters from another place cost nothing more" {
   var notebook = Notebook {}
-  for question in [about(2, 5), about(9, 12), about(2, 4)] { _ = notebook.ask(sample, question) }
+  for question in [about(2, 4), about(9, 11), about(2, 3)] { _ = notebook.ask(sample, question) }
   expect notebook.cost(sample) == 2
   expect notebook.recall(sample, "tor") == true and notebook.recall(sample, "to") == false
   expect notebook.recall(sample, "ka") is none
@@ -67,17 +55,17 @@ test "the real words win at no cost, wherever the marks are" (gaps: List<u8>) {
 }
 
 test "a saved question that runs off the stone is left out" {
-  notebook = Notebook { questions: [about(16, 19), about(16, 18)] }
+  notebook = Notebook { questions: [about(16, 18), about(16, 17)] }
   expect notebook.answers(sample).map(answer => answer.letters) == ["ka"]
 }
 
 // These are few, so that steps often repeat one another, and lists often cover the stone.
-table Fragment | from: Size | to: Size {
-  ka           | 0          | 2
-  tor          | 2          | 5
-  kalu         | 5          | 9
-  lu           | 7          | 9
-  torkalu      | 2          | 9
+table Fragment | first: Size | last: Size {
+  ka           | 0           | 1
+  tor          | 2           | 4
+  kalu         | 5           | 8
+  lu           | 7           | 8
+  torkalu      | 2           | 8
 }
 
 type Step = ask(Fragment, Fragment?) | write(Fragment) | erase(Fragment) | mark(u8) | dig | show
@@ -140,7 +128,7 @@ fn Game.reading_from(self, at: Int) -> Text? {
   none
 }
 
-fn Fragment.question(self) -> Question { about(@from, @to) }
+fn Fragment.question(self) -> Question { about(@first, @last) }
 
 fn Notebook.follow(edit self, step: Step) {
   match step {

@@ -1,3 +1,5 @@
+import ../fixtures { about, spliced }
+
 fn letters_of(selection: Selection) -> Text? { selection.question().map(it => it.on("abcdefgh")) }
 
 test "two taps make a stretch, in either order, and a third starts again" {
@@ -23,8 +25,7 @@ test "half a splice isn't a question, and undoing a splice keeps its first half"
 }
 
 test "a splice that has been asked about doesn't cling to the next stretch" {
-  var selection =
-    Selection.asked(Question { first: Stretch.between(5, 6), second: Stretch.between(0, 1) })
+  var selection = Selection.asked(spliced(about(5, 6), about(0, 1)))
   expect letters_of(selection) == "fgab"
   selection.tap(3)
   expect letters_of(selection) == "d"

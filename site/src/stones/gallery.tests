@@ -4,7 +4,7 @@ test "the stones' vocabularies grow from the first to the last" {
 
 // An eighth stone would take the link of the quarry's first.
 test "the stones stay the same, and in order, since links and notebooks depend on them" {
-  expect relics().map(relic => relic.glosses().map(gloss => gloss.word).join(" ")) == [
+  expect relics().map(relic => relic.words().join(" ")) == [
     "tor selami kun selami kun ami ami tor",
     "lu kir talu talu kir mesta mesta onke talu talu onke lu",
     "na rin arbo nesi bo arbo na rin arbo esha esha bo arbo na nesi",
@@ -32,5 +32,5 @@ test "asking can settle every gap: it's a space just when he says yes to both si
     spaced.add(letters[at..at + 1])
   }
 
-  expect spaced == relic.glosses().map(gloss => gloss.word).join(" ")
+  expect spaced == relic.words().join(" ")
 }

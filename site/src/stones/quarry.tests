@@ -32,7 +32,7 @@ test "nor does any other" (number: Int) { expect offenses_on(number) == [] }
 
 // Links and saved notebooks depend on each stone staying the same from one release to the next. So
 // if one of these fails, mend the quarry, and leave the test as it is.
-fn spaced(number: Int) -> Text { dig_up(number).glosses().map(gloss => gloss.word).join(" ") }
+fn spaced(number: Int) -> Text { dig_up(number).words().join(" ") }
 
 // There's a stone of each size from six words to twelve. The last has the largest number of all.
 test spaced {

@@ -34,6 +34,12 @@ pub fn Relic.glosses(self) -> List<Gloss> {
   @verses.flat_map(verse => verse.glosses)
 }
 
+pub fn Relic.words(self) -> List<Text> {
+  claim @stone.divides_into(result)
+
+  @glosses().map(gloss => gloss.word)
+}
+
 pub fn Relic.meaning_of(self, word: Str) -> Text? {
   @glosses().first_where(gloss => gloss.word == word).map(gloss => gloss.meaning)
 }

@@ -7,7 +7,7 @@ fn expect_a_faithful_poem(relic: Relic) {
     expect glosses.all(other => (one.word == other.word) == (one.meaning == other.meaning))
   }
 
-  words = Set.of(glosses.map(gloss => gloss.word)).keys()
+  words = Set.of(relic.words()).keys()
   expect words.size == relic.stone.vocabulary_size()
   hiding = words.flat_map(short => {
     words.filter(long => long.size > short.size and long.contains(short)).map(long => (short, long))

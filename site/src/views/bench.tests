@@ -1,9 +1,9 @@
 import test_tabs { BrowserTab, css, open_blank_tab, open_tab }
+import ../fixtures { about, listing, spliced }
 import ../playing {
   ask, covered, doorstep_shelf, open_doorstep_listing, select, solve_doorstep, write,
 }
 import ../rules/notebook { Notebook }
-import ../rules/question { Question, Stretch }
 
 with test_tabs
 
@@ -234,7 +234,12 @@ test "whatever is in hand when a reading is shown, what he says next is his verd
   is_right: Bool,
 ) {
   set_time_limit(120s)
-  words = if is_right { ["tor", "selami", "kun", "ami"] } else { ["tor", "sel", "kun", "ami"] }
+  words: List<Text> = if is_right {
+    ["tor", "selami", "kun", "ami"]
+  } else {
+    ["tor", "sel", "kun", "ami"]
+  }
+
   tab = open_doorstep_listing(words)
   for fidget in fidgets { fidget.do_in(tab) }
 
@@ -263,9 +268,11 @@ test "however a second half is chosen, the first stays from pressing Splice unti
   acts: Acts,
 ) {
   set_time_limit(120s)
-  spliced = Question { first: Stretch.between(0, 2), second: Stretch.between(9, 11) }
-  var notes = Notebook { questions: [Question { first: Stretch.between(6, 8) }, spliced] }
-  notes.pencil.write("kun")
+  notes = Notebook {
+    ..listing(["kun"]),
+    questions: [about(6, 8), spliced(about(0, 2), about(9, 11))],
+  }
+
   tab = open_blank_tab()
   tab.store(:local, "shelf", doorstep_shelf(notes))
   tab.visit("/")

@@ -10,7 +10,7 @@ import ../rules/selection { Selection }
 
 // A read stone goes by its poem, since an older save may have won with a mark inside a word.
 live laid: List<Text> = match game.solved_relic {
-  some(relic) => relic.glosses().map(gloss => gloss.word)
+  some(relic) => relic.words()
   none => game.pieces.map(piece => piece.text)
 }
 

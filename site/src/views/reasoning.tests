@@ -1,11 +1,10 @@
 import test_tabs { BrowserTab, css, open_tab, role }
+import ../fixtures { about, relic_at }
 import ../playing {
   ask, bench_line, flagged, open_doorstep_listing, point_at, select, shelf_of, solve_doorstep,
   splice, write,
 }
 import ../rules/notebook { Notebook }
-import ../rules/question { Question, Stretch }
-import ../stones/gallery
 
 with test_tabs
 
@@ -75,14 +74,12 @@ test "a reading gets its first warning, after the selection's line, and can stil
 }
 
 test "the line follows a drag, from 200 saved questions on the King's Stele" {
-  stone = gallery.relics()[6].stone
+  stone = relic_at(7).stone
   var notes = Notebook {}
 
   // These are every stretch that begins at the first letter or the second, up to 100 letters long.
-  for from in 0..2 {
-    for size in 1..=100 {
-      notes.questions.push(Question { first: Stretch { from, to: from + size } })
-    }
+  for first in 0..2 {
+    for last in first..first + 100 { notes.questions.push(about(first, last)) }
   }
 
   tab = open_tab("/?stone=7")

@@ -1,8 +1,7 @@
 import test_tabs { css, open_tab }
+import ../fixtures { about, relic_at }
 import ../playing { shelf_of }
 import ../rules/notebook { Notebook }
-import ../rules/question { Question, Stretch }
-import ../stones/gallery
 
 with test_tabs
 
@@ -20,13 +19,13 @@ const limits = [(5, 10), (6, 12), (7, 15), (8, 17), (9, 20), (10, 22), (13, 30)]
 test "on each side of each limit, a stone's link shows the laurels that its result shows" {
   set_time_limit(120s)
   at = each(0..limits.size)
-  (relic, (for_three, for_two)) = (gallery.relics()[at], limits[at])
+  (relic, (for_three, for_two)) = (relic_at(at + 1), limits[at])
   (cost, laurels) = each((for_three, 3), (for_three + 1, 2), (for_two, 2), (for_two + 1, 1))
 
   // A shard and a wrong reading cost four, and questions make up the rest.
-  words = relic.glosses().map(gloss => gloss.word)
+  words = relic.words()
   notes = Notebook {
-    questions: List.filled_by(cost - 4, last => Question { first: Stretch.between(0, last) }),
+    questions: List.filled_by(cost - 4, last => about(0, last)),
     readings_shown: [[relic.stone.letters], words],
     shards: [words[0]],
   }

@@ -1,9 +1,7 @@
 import test_tabs { css, open_tab }
 import ../drawing/pigments { pigment_color }
+import ../fixtures { listing, relic_at }
 import ../playing { ask, doorstep_shelf, position, select, solve_doorstep, spacing }
-import ../rules/notebook { Notebook }
-import ../stones/gallery
-import ../stones/quarry
 
 with test_tabs
 
@@ -29,7 +27,7 @@ test "a stone that's been read regroups into verses, with each meaning under its
 test "no stone gives up its poem before it's been read, even with every word listed" {
   set_time_limit(120s)
   number = each(1..=9)
-  relic = gallery.relics().get(number - 1) else quarry.dig_up(number)
+  relic = relic_at(number)
   tab = open_tab("/?stone={number}")
   for _ in 0..relic.stone.vocabulary_size() { tab.click("Dig for a shard") }
   expect relic.verses.all(verse => not tab.screen().contains(verse.english))
@@ -55,9 +53,8 @@ test "starting over asks first, and then wipes the notebook" {
 // Such notes were saved while marks only drew, and a read stone's marks can't be rubbed out.
 test "a stone that was read in spite of a wrong mark keeps every word's paint" {
   tab = open_tab("/")
-  var won = Notebook {}
-  for word in ["tor", "selami", "kun", "ami"] { won.pencil.write(word) }
-  _ = won.show_reading(gallery.relics()[0].stone)
+  var won = listing(["tor", "selami", "kun", "ami"])
+  _ = won.show_reading(relic_at(1).stone)
   won.pencil.toggle_mark(6)
 
   // With SEL on the list the mark holds, and without it the mark is set aside.

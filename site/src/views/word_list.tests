@@ -1,8 +1,7 @@
 import json
 import test_tabs { BrowserTab, css, open_tab, wait }
+import ../fixtures { listing, relic_at }
 import ../playing { ask, open_doorstep_listing, select, spacing, splice, write }
-import ../rules/notebook { Notebook }
-import ../stones/gallery
 
 with test_tabs
 
@@ -194,9 +193,8 @@ test "a dig's message goes when another tab takes a word from the list" {
 
 test "a dig's message goes when Back or Forward leaves the stone, even for one with those words" {
   tab = open_tab("/?stone=2")
-  var notes = Notebook {}
-  for word in ["tor", "selami", "kun", "ami"] { notes.pencil.write(word) }
-  filed = [0, 1].map(at => `"` + gallery.relics()[at].stone.letters + `": ` + json.encode(notes))
+  notes = listing(["tor", "selami", "kun", "ami"])
+  filed = [0, 1].map(at => `"` + relic_at(at + 1).stone.letters + `": ` + json.encode(notes))
   tab.store(:local, "shelf", `{"notebooks": {` + filed.join(", ") + "}}")
   for link in ["The Doorstep", "The Well"] { tab.click(link) }
   tab.back()

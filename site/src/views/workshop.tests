@@ -1,7 +1,7 @@
 import test_tabs { BoundingBox, BrowserTab, css, open_blank_tab }
+import ../fixtures { relic_at }
 import ../playing { aim_at, ask, bench_line, flagged, move_mouse, select, shelf_of, splice }
 import ../rules/notebook { Notebook }
-import ../stones/gallery
 
 with test_tabs
 
@@ -83,8 +83,8 @@ type Listed = nothing | real | whole
 
 // Sets the scene on the King's Stele, which is the tallest stone of the gallery.
 fn Scene.set(self, tab: BrowserTab) {
-  relic = gallery.relics()[6]
-  words = relic.glosses().map(gloss => gloss.word)
+  relic = relic_at(7)
+  words = relic.words()
   var notes = Notebook { readings_shown: if @is_read { [words] } else { [] } }
   match @listed {
     :nothing => {}
@@ -154,7 +154,6 @@ test "in any window, the stone stays still under a drag, whatever the bench hold
     expect tab.bounding_box(css(".stone")) == stone
     tab.pointer_up()
     expect tab.bounding_box(css(".stone")) == stone
-    expect tab.texts(css(".rubbing:not(.held)"))
-      == [gallery.relics()[6].stone.letters[first..last + 1]]
+    expect tab.texts(css(".rubbing:not(.held)")) == [relic_at(7).stone.letters[first..last + 1]]
   }
 }
