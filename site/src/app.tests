@@ -1,9 +1,10 @@
-import json { Json }
+import json
 import test_tabs { BrowserTab, css, open_tab, wait }
 import ./fixtures { about, listing, relic_at, spliced }
-import ./playing {
-  ask, doorstep_shelf, is_warned, open_doorstep_listing, position, select, shelf_of, solve_doorstep,
+import ./planting {
+  Save, open_doorstep_listing, open_doorstep_with, plant, plant_notes, plant_text, saved_text,
 }
+import ./playing { ask, is_warned, position, select, solve_doorstep }
 import ./rules/notebook { Notebook }
 import ./rules/stone { Stone }
 import ./stones/relic { Relic }
@@ -33,7 +34,7 @@ test "a link opens the stone that has its number" {
 
 test "notes that the first release saved still open beside their stones" {
   tab = open_tab("/")
-  tab.store(:local, "shelf", first_release_shelf)
+  plant_text(tab, first_release_shelf)
   tab.visit("/")
   expect tab.texts(css(title)) == ["Quarry Stone 9"]
   expect tab.texts(css(".result")) == ["Read in 18 questions."]
@@ -55,7 +56,7 @@ test "a number whose stone was offensive opens its new one, and the same after a
 // It was saved with a question on 561, which was offensive then, and one on 562.
 test "a stone that was replaced has an empty notebook, and its neighbor keeps its own" {
   tab = open_tab("/?stone=561")
-  tab.store(:local, "shelf", unscreened_shelf)
+  plant_text(tab, unscreened_shelf)
   tab.reload()
   expect tab.texts(css("#cost")) == ["0 questions"] and tab.count(css(".answer")) == 0
   tab.click("Try another")
@@ -85,10 +86,9 @@ test "every link that leads on opens the stone after this one" {
     (9223372036854775805, 9223372036854775806),
     (9223372036854775806, 8),
   )
-  relic = relic_at(number)
-  won = Notebook { readings_shown: [relic.words()] }
+  won = Notebook { readings_shown: [relic_at(number).words()] }
   tab = open_tab("/?stone={number}")
-  tab.store(:local, "shelf", shelf_of(relic.stone.letters, won))
+  plant_notes(tab, number, won)
   tab.click(if number < 8 { "Next stone" } else { each("Next stone", "Try another") })
   expect tab.address() == "/?stone={next}"
 }
@@ -126,7 +126,7 @@ test "the plain address opens the stone that was last played, and then names it"
 test "whatever address was opened, it's then a link to the stone, and Back takes one step" {
   last_played = each(3, 12)
   tab = open_tab("/?stone=2")
-  tab.store(:local, "shelf", "\{\"last_played\": {last_played}\}")
+  plant(tab, Save { last_played })
   tab.visit(
     each(
       "/",
@@ -197,7 +197,7 @@ test "going back while it asks about starting over wipes no other stone" {
 test "a tab that slept through the reading of a stone can't add to its count" {
   (awake, asleep) = (open_tab("/"), open_tab("/", browser: "asleep"))
   solve_doorstep(awake)
-  asleep.store(:local, "shelf", awake.stored(:local, "shelf"), is_heard: false)
+  plant_text(asleep, saved_text(awake), is_heard: false)
   ask(asleep, 0, 1)
   expect asleep.texts(css(".result")) == ["Read in 0 questions."]
 }
@@ -223,11 +223,11 @@ test "no move changes the notes of a stone that's been read, whatever its tab ha
   // The second word is laid in place of two real ones, so this list is a wrong reading.
   notes = listing(["tor", "selamikun", "selami", "kun", "ami"])
   won = Notebook { ..notes, readings_shown: [relic_at(1).words()] }
-  tab = open_doorstep_listing(won.pencil.words())
-  tab.store(:local, "shelf", doorstep_shelf(won), is_heard: false)
+  tab = open_doorstep_with(notes)
+  plant_notes(tab, 1, won, is_heard: false)
   move.make_in(tab)
   expect tab.texts(css(".result")) == ["Read in 0 questions."]
-  expect tab.stored(:local, "shelf")?.contains(json.encode(won)) == true
+  expect saved_text(tab)?.contains(json.encode(won)) == true
 }
 
 test "a question stays with its stone while others are played" {
@@ -242,9 +242,6 @@ test "a question stays with its stone while others are played" {
     expect tab.texts(css("#cost")) == ["1 question"] and tab.texts(css(".answer")) == [answer]
   }
 }
-
-data Save { notebooks: Map<Text, Notebook>, last_quarried: Int? = none }
-Save is Json
 
 // There's a note of every kind, and every move can be made.
 fn full_notebook(relic: Relic) -> Notebook {
@@ -270,14 +267,14 @@ fn PageMove.make_on(self, edit notes: Notebook, stone: Stone) {
 
 test "a move or a fresh start changes just what it should, of all that's saved for every stone" {
   set_time_limit(120s)
-  notebooks =
+  var notebooks =
     Map.of([1, 2, 8, 9].map(relic_at), relic => (relic.stone.letters, full_notebook(relic)))
-  var save = Save { notebooks, last_quarried: each(none, some(8), some(9)) }
+  save = Save { notebooks, last_quarried: each(none, some(8), some(9)) }
   number = each(1, 9)
   stone = relic_at(number).stone
   tab = open_tab("/?stone={number}")
-  tab.store(:local, "shelf", json.encode(save))
-  edit notes = save.notebooks.get_or_insert(stone.letters, Notebook {})
+  plant(tab, save)
+  edit notes = notebooks.get_or_insert(stone.letters, Notebook {})
   if PageMove.all.get(each(0..=PageMove.all.size)) is some(move) {
     move.make_in(tab)
     move.make_on(edit notes, stone)
@@ -286,7 +283,7 @@ test "a move or a fresh start changes just what it should, of all that's saved f
     notes = Notebook {}
   }
 
-  expect json.decode<Save>(tab.stored(:local, "shelf") else "").notebooks == save.notebooks
+  expect json.decode<Save>(saved_text(tab) else "").notebooks == notebooks
 }
 
 test "each kind of move, and a fresh start, brings the notice back while storage is full" {
@@ -305,9 +302,8 @@ test "each kind of move, and a fresh start, brings the notice back while storage
 
 test "a damaged save leaves the page playable" {
   tab = open_tab("/")
-  tab.store(
-    :local,
-    "shelf",
+  plant_text(
+    tab,
     each(
       `{"notebooks": 7`,
       `{"notebooks": {"torselamikunselamikunamiamitor": {"pencil": {"marks": [0, 99], "entries": [{"word": "", "pigment": 50}]}, "questions": [{"first": {"from": 5, "to": 99}}]}}}`,

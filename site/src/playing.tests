@@ -3,25 +3,7 @@
 //      0  T O R S E L A M I K
 //     10  U N S E L A M I K U
 //     20  N A M I A M I T O R
-import json
-import test_tabs { BrowserTab, css, open_blank_tab }
-import ./fixtures { listing }
-import ./rules/notebook { Notebook }
-
-// Starts from saved notes, which is much quicker than writing each word.
-pub fn open_doorstep_listing(words: [Text]) -> BrowserTab {
-  notes = listing(words)
-  tab = open_blank_tab()
-  tab.store(:local, "shelf", doorstep_shelf(notes))
-  tab.visit("/")
-  tab
-}
-
-pub fn shelf_of(letters: Str, notes: Notebook) -> Text {
-  `{"notebooks": {"` + letters + `": ` + json.encode(notes) + "}}"
-}
-
-pub fn doorstep_shelf(notes: Notebook) -> Text { shelf_of("torselamikunselamikunamiamitor", notes) }
+import test_tabs { BrowserTab, css }
 
 // Where the page has drawn a letter's middle.
 pub fn position(tab: BrowserTab, at: Int) -> (F64, F64) {

@@ -1,6 +1,7 @@
 import json
 import test_tabs { BrowserTab, css, open_tab, wait }
 import ./fixtures { about, relic_at }
+import ./planting { plant_text, saved_text }
 import ./playing { ask, is_warned, solve_doorstep, write }
 import ./rules/shelf { Shelf }
 
@@ -62,7 +63,7 @@ test "a save that's damaged or wiped while storage is full doesn't stop the savi
   tab.set_storage_full(true)
   tab.click("Dig for a shard")
   damage = each(none, some(`{"notebooks": 7`))
-  tab.store(:local, "shelf", damage, is_heard: each(true, false))
+  plant_text(tab, damage, is_heard: each(true, false))
   tab.click("Dig for a shard")
   tab.set_storage_full(false)
   tab.click("Dig for a shard")
@@ -77,9 +78,7 @@ type Side = left | right
 type Event = move(Side) | dismiss(Side) | fill | make_room | unheard
 type Events = List<Event> where it.size <= 12
 
-fn saved_shelf(tab: BrowserTab) -> Shelf {
-  json.decode<Shelf>(tab.stored(:local, "shelf") else "\{\}")
-}
+fn saved_shelf(tab: BrowserTab) -> Shelf { json.decode<Shelf>(saved_text(tab) else "\{\}") }
 
 test "whatever two tabs do as storage fills and empties, a move is saved for good or they're told" (
   events: Events,
@@ -112,7 +111,7 @@ test "whatever two tabs do as storage fills and empties, a move is saved for goo
         stone = relic_at(3).stone
         var shelf = saved_shelf(tabs[0])
         shelf.play(stone, :ask(about(0, index)))
-        tabs[0].store(:local, "shelf", json.encode(shelf), is_heard: false)
+        plant_text(tabs[0], json.encode(shelf), is_heard: false)
         promised.push((3, stone.letters[..index + 1]))
       }
     }

@@ -1,5 +1,6 @@
 import test_tabs { css, open_tab }
-import ../playing { ask, bench_line, flagged, open_doorstep_listing, select, splice, write }
+import ../planting { open_doorstep_listing }
+import ../playing { ask, bench_line, flagged, select, splice, write }
 
 with test_tabs
 

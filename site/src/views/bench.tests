@@ -1,8 +1,7 @@
-import test_tabs { BrowserTab, css, open_blank_tab, open_tab }
+import test_tabs { BrowserTab, css, open_tab }
 import ../fixtures { about, listing, spliced }
-import ../playing {
-  ask, covered, doorstep_shelf, open_doorstep_listing, select, solve_doorstep, write,
-}
+import ../planting { open_doorstep_listing, open_doorstep_with }
+import ../playing { ask, covered, select, solve_doorstep, write }
 import ../rules/notebook { Notebook }
 
 with test_tabs
@@ -273,9 +272,7 @@ test "however a second half is chosen, the first stays from pressing Splice unti
     questions: [about(6, 8), spliced(about(0, 2), about(9, 11))],
   }
 
-  tab = open_blank_tab()
-  tab.store(:local, "shelf", doorstep_shelf(notes))
-  tab.visit("/")
+  tab = open_doorstep_with(notes)
 
   // `is_old` is for a splice that was taken whole from his answers, which the stone never adds to.
   var held: Text? = none, chosen: Text? = none, is_splicing = false, is_old = false

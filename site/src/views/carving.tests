@@ -1,7 +1,7 @@
 import test_tabs { BrowserTab, css, open_tab }
+import ../planting { open_doorstep_listing }
 import ../playing {
-  ask, bench_line, covered, flagged, mark_after, open_doorstep_listing, position, select, spacing,
-  splice, write,
+  ask, bench_line, covered, flagged, mark_after, position, select, spacing, splice, write,
 }
 
 with test_tabs

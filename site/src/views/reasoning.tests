@@ -1,9 +1,7 @@
 import test_tabs { BrowserTab, css, open_tab, role }
-import ../fixtures { about, relic_at }
-import ../playing {
-  ask, bench_line, flagged, open_doorstep_listing, point_at, select, shelf_of, solve_doorstep,
-  splice, write,
-}
+import ../fixtures { about }
+import ../planting { open_doorstep_listing, plant_notes }
+import ../playing { ask, bench_line, flagged, point_at, select, solve_doorstep, splice, write }
 import ../rules/notebook { Notebook }
 
 with test_tabs
@@ -74,7 +72,6 @@ test "a reading gets its first warning, after the selection's line, and can stil
 }
 
 test "the line follows a drag, from 200 saved questions on the King's Stele" {
-  stone = relic_at(7).stone
   var notes = Notebook {}
 
   // These are every stretch that begins at the first letter or the second, up to 100 letters long.
@@ -83,7 +80,7 @@ test "the line follows a drag, from 200 saved questions on the King's Stele" {
   }
 
   tab = open_tab("/?stone=7")
-  tab.store(:local, "shelf", shelf_of(stone.letters, notes))
+  plant_notes(tab, 7, notes)
   expect cost(tab) == "200 questions"
   point_at(tab, 3)
   tab.pointer_down()

@@ -1,6 +1,6 @@
 import test_tabs { css, open_tab }
 import ../fixtures { about, relic_at }
-import ../playing { shelf_of }
+import ../planting { plant_notes }
 import ../rules/notebook { Notebook }
 
 with test_tabs
@@ -31,7 +31,7 @@ test "on each side of each limit, a stone's link shows the laurels that its resu
   }
 
   tab = open_tab("/?stone={at + 1}")
-  tab.store(:local, "shelf", shelf_of(relic.stone.letters, notes))
+  plant_notes(tab, at + 1, notes)
   expect tab.texts(css(".result")) == ["Read in {cost} questions."]
   for place in [".result", "footer"] {
     expect tab.name_of(css("{place} .laurels")) == "{laurels} of 3 laurels"

@@ -1,7 +1,8 @@
 import test_tabs { css, open_tab }
 import ../drawing/pigments { pigment_color }
 import ../fixtures { listing, relic_at }
-import ../playing { ask, doorstep_shelf, position, select, solve_doorstep, spacing }
+import ../planting { plant_notes }
+import ../playing { ask, position, select, solve_doorstep, spacing }
 
 with test_tabs
 
@@ -59,7 +60,7 @@ test "a stone that was read in spite of a wrong mark keeps every word's paint" {
 
   // With SEL on the list the mark holds, and without it the mark is set aside.
   if each(true, false) { won.pencil.write("sel") }
-  tab.store(:local, "shelf", doorstep_shelf(won))
+  plant_notes(tab, 1, won)
   expect tab.texts(css(".result")) == ["Read in 0 questions."]
   expect spacing(tab) == "tor selami/kun selami/kun ami/ami tor"
   painted =

@@ -1,7 +1,7 @@
-import json
 import test_tabs { BrowserTab, css, open_tab, wait }
-import ../fixtures { listing, relic_at }
-import ../playing { ask, open_doorstep_listing, select, spacing, splice, write }
+import ../fixtures { listing }
+import ../planting { open_doorstep_listing, plant, save_of }
+import ../playing { ask, select, spacing, splice, write }
 
 with test_tabs
 
@@ -194,8 +194,7 @@ test "a dig's message goes when another tab takes a word from the list" {
 test "a dig's message goes when Back or Forward leaves the stone, even for one with those words" {
   tab = open_tab("/?stone=2")
   notes = listing(["tor", "selami", "kun", "ami"])
-  filed = [0, 1].map(at => `"` + relic_at(at + 1).stone.letters + `": ` + json.encode(notes))
-  tab.store(:local, "shelf", `{"notebooks": {` + filed.join(", ") + "}}")
+  plant(tab, save_of([(1, notes), (2, notes)]))
   for link in ["The Doorstep", "The Well"] { tab.click(link) }
   tab.back()
   tab.click("Dig for a shard")

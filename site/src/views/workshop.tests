@@ -1,6 +1,7 @@
 import test_tabs { BoundingBox, BrowserTab, css, open_blank_tab }
 import ../fixtures { relic_at }
-import ../playing { aim_at, ask, bench_line, flagged, move_mouse, select, shelf_of, splice }
+import ../planting { plant_notes }
+import ../playing { aim_at, ask, bench_line, flagged, move_mouse, select, splice }
 import ../rules/notebook { Notebook }
 
 with test_tabs
@@ -92,7 +93,7 @@ fn Scene.set(self, tab: BrowserTab) {
     :whole => notes.pencil.write(relic.stone.letters)
   }
 
-  tab.store(:local, "shelf", shelf_of(relic.stone.letters, notes))
+  plant_notes(tab, 7, notes)
   tab.visit("/?stone=7")
   for key in @keys.words() { tab.press_in(css("#inscription"), key) }
   tab.scroll_by(css(".bench"), 0.0, -2000.0)
