@@ -1,10 +1,10 @@
 import json
-import test_tabs { BrowserTab, css, open_tab, wait }
+import test_tabs { css, open_tab, wait }
 import ./fixtures { about, listing, relic_at, spliced }
 import ./planting {
   Save, open_doorstep_listing, open_doorstep_with, plant, plant_notes, plant_text, saved_text,
 }
-import ./playing { ask, is_warned, position, select, solve_doorstep }
+import ./playing { Step, ask, follow, is_warned, position, select, solve_doorstep }
 import ./rules/notebook { Notebook }
 import ./rules/stone { Stone }
 import ./stones/relic { Relic }
@@ -202,30 +202,27 @@ test "a tab that slept through the reading of a stone can't add to its count" {
   expect asleep.texts(css(".result")) == ["Read in 0 questions."]
 }
 
-table PageMove | keys: Str               | button: Str {
-  ask          | "shift+right a"         | ""
-  splice       | "space s right space a" | ""
-  write        | "shift+right w"         | ""
-  mark         | "p space"               | ""
-  erase        | ""                      | "Erase tor"
-  dig          | ""                      | "Dig for a shard"
-  show         | ""                      | "Show him your reading"
-}
-
-fn PageMove.make_in(self, tab: BrowserTab) {
-  for key in @keys.words() { tab.press_in(css("#inscription"), key) }
-  if @button != "" { tab.click(@button) }
+// Every way to change a stone's notes.
+table PageMove | steps: List<Step> {
+  ask          | [:keys("shift+right a")]
+  splice       | [:keys("space s right space a")]
+  write        | [:keys("shift+right w")]
+  mark         | [:keys("p space")]
+  erase        | [:click("Erase tor")]
+  dig          | [:click("Dig for a shard")]
+  show         | [:click("Show him your reading")]
+  start_over   | [:click("Start this stone over"), :click("Start over")]
 }
 
 test "no move changes the notes of a stone that's been read, whatever its tab had drawn" {
-  move = each(PageMove.all)
+  move = each(PageMove.all.filter(move => move != :start_over))
 
   // The second word is laid in place of two real ones, so this list is a wrong reading.
   notes = listing(["tor", "selamikun", "selami", "kun", "ami"])
   won = Notebook { ..notes, readings_shown: [relic_at(1).words()] }
   tab = open_doorstep_with(notes)
   plant_notes(tab, 1, won, is_heard: false)
-  move.make_in(tab)
+  follow(tab, move.steps)
   expect tab.texts(css(".result")) == ["Read in 0 questions."]
   expect saved_text(tab)?.contains(json.encode(won)) == true
 }
@@ -262,6 +259,7 @@ fn PageMove.make_on(self, edit notes: Notebook, stone: Stone) {
     :erase => notes.pencil.erase("tor")
     :dig => _ = notes.dig(stone)
     :show => _ = notes.show_reading(stone)
+    :start_over => notes = Notebook {}
   }
 }
 
@@ -274,15 +272,9 @@ test "a move or a fresh start changes just what it should, of all that's saved f
   stone = relic_at(number).stone
   tab = open_tab("/?stone={number}")
   plant(tab, save)
-  edit notes = notebooks.get_or_insert(stone.letters, Notebook {})
-  if PageMove.all.get(each(0..=PageMove.all.size)) is some(move) {
-    move.make_in(tab)
-    move.make_on(edit notes, stone)
-  } else {
-    for button in ["Start this stone over", "Start over"] { tab.click(button) }
-    notes = Notebook {}
-  }
-
+  move = each(PageMove.all)
+  follow(tab, move.steps)
+  move.make_on(edit notebooks.get_or_insert(stone.letters, Notebook {}), stone)
   expect json.decode<Save>(saved_text(tab) else "").notebooks == notebooks
 }
 
@@ -291,12 +283,7 @@ test "each kind of move, and a fresh start, brings the notice back while storage
   tab.set_storage_full(true)
   tab.click("Erase elam")
   tab.click("Dismiss")
-  if PageMove.all.get(each(0..=PageMove.all.size)) is some(move) {
-    move.make_in(tab)
-  } else {
-    for button in ["Start this stone over", "Start over"] { tab.click(button) }
-  }
-
+  follow(tab, each(PageMove.all).steps)
   expect is_warned(tab)
 }
 

@@ -5,6 +5,25 @@
 //     20  N A M I A M I T O R
 import test_tabs { BrowserTab, css }
 
+// Presses each key on the stone in turn, as in "shift+right a".
+pub fn press_keys(tab: BrowserTab, keys: Str) {
+  for key in keys.words() { tab.press_in(css("#inscription"), key) }
+}
+
+// For a table of things that a player can do. `keys` are pressed on the stone, and `escape`
+// wherever the focus is.
+pub type Step = click(label: Text) | keys(Text) | escape
+
+pub fn follow(tab: BrowserTab, steps: [Step]) {
+  for step in steps {
+    match step {
+      :click(label) => tab.click(label)
+      :keys(keys) => press_keys(tab, keys)
+      :escape => tab.press("escape")
+    }
+  }
+}
+
 // Where the page has drawn a letter's middle.
 pub fn position(tab: BrowserTab, at: Int) -> (F64, F64) {
   style = tab.attribute(css(".letters > :nth-child({at + 1})"), "style") else panic("no style")

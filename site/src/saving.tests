@@ -2,7 +2,7 @@ import json
 import test_tabs { BrowserTab, css, open_tab, wait }
 import ./fixtures { about, relic_at }
 import ./planting { plant_text, saved_text }
-import ./playing { ask, is_warned, solve_doorstep, write }
+import ./playing { ask, is_warned, press_keys, solve_doorstep, write }
 import ./rules/shelf { Shelf }
 
 with test_tabs
@@ -87,7 +87,7 @@ test "whatever two tabs do as storage fills and empties, a move is saved for goo
   set_time_limit(120s)
   numbers = [1, if is_same_stone { 1 } else { 2 }]
   tabs = numbers.map(number => open_tab("/?stone={number}"))
-  tabs[1].press_in(css("#inscription"), "down")
+  press_keys(tabs[1], "down")
   var is_full = false, promised = List<(Int, Text)>()
 
   // It ends with room, and a move in each tab.
@@ -96,7 +96,7 @@ test "whatever two tabs do as storage fills and empties, a move is saved for goo
       :move(side) => {
         // Each question is a letter longer than that tab's last, so it's always a new one.
         tab = tabs[Int(side)]
-        for key in ["shift+right", "a"] { tab.press_in(css("#inscription"), key) }
+        press_keys(tab, "shift+right a")
         expect is_warned(tab) == is_full
         if not is_full {
           promised.push((numbers[Int(side)], tab.texts(css(".rubbing"))[0]))

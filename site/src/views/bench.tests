@@ -1,7 +1,7 @@
 import test_tabs { BrowserTab, css, open_tab }
 import ../fixtures { about, listing, spliced }
 import ../planting { open_doorstep_listing, open_doorstep_with }
-import ../playing { ask, covered, select, solve_doorstep, write }
+import ../playing { ask, covered, press_keys, select, solve_doorstep, write }
 import ../rules/notebook { Notebook }
 
 with test_tabs
@@ -113,7 +113,7 @@ test "once a stone has been read, no key changes its score" {
   tab = open_tab("/")
   for _ in 0..4 { tab.click("Dig for a shard") }
   tab.click("Show him your reading")
-  for key in ["space", "a"] { tab.press_in(css("#inscription"), key) }
+  press_keys(tab, "space a")
   expect tab.texts(css(".result")) == ["Read in 12 questions."] and tab.count(css(".answer")) == 0
 }
 
@@ -251,12 +251,21 @@ test "whatever is in hand when a reading is shown, what he says next is his verd
   )
 }
 
-// The ways to choose letters. The one with no button is on the stone.
-table Pick     | button: Str   | letters: Str {
-  stone        | ""            | "sel"
-  word         | "Select kun"  | "kun"
-  answer       | "ami yes"     | "ami"
-  whole_splice | "tor+kun yes" | "tor kun"
+// The ways to choose letters.
+table Pick     | letters: Str {
+  stone        | "sel"
+  word         | "kun"
+  answer       | "ami"
+  whole_splice | "tor kun"
+}
+
+fn Pick.make_in(self, tab: BrowserTab) {
+  match self {
+    :stone => Run { one_end: 1, other_end: 1 }.select(tab)
+    :word => tab.click("Select kun")
+    :answer => tab.click("ami yes")
+    :whole_splice => tab.click("tor+kun yes")
+  }
 }
 
 type Act = pick(Pick) | splice | ask
@@ -279,12 +288,7 @@ test "however a second half is chosen, the first stays from pressing Splice unti
   for act in [Act.pick(first), Act.splice] + acts {
     match act {
       :pick(pick) => {
-        if pick == :stone {
-          Run { one_end: 1, other_end: 1 }.select(tab)
-        } else {
-          tab.click(pick.button)
-        }
-
+        pick.make_in(tab)
         if pick == :stone and is_old { is_splicing = false }
         if not is_splicing { held = none }
         (one, other) = pick.letters.cut(' ')

@@ -1,6 +1,6 @@
 import test_tabs { BrowserTab, css, open_tab }
 import ../commands { Command }
-import ../playing { aim_at, ask, covered, move_mouse, point_at, position, select }
+import ../playing { Step, aim_at, ask, covered, follow, move_mouse, point_at, position, select }
 
 with test_tabs
 
@@ -121,27 +121,26 @@ test "Clear and Escape put the pencil down" {
   expect tab.attribute("Pencil", "aria-pressed") == "false" and tab.is_disabled("Clear")
 }
 
-// All that a player can have in hand, with TOR on their list.
-table Hand     | keys: Str {
-  nothing      | ""
-  pencil       | "p"
-  one_tap      | "space"
-  new_word     | "shift+right"
-  listed_word  | "shift+right shift+right"
-  half_splice  | "space s"
-  splice       | "space s right space"
-  asked_splice | "space s right space a"
-}
-
-fn Hand.take_up(self, tab: BrowserTab) {
-  tab.click("Dig for a shard")
-  for key in @keys.words() { tab.press_in(css("#inscription"), key) }
+// All that a player can have in hand, once they've dug up TOR.
+table Hand     | steps: List<Step> {
+  nothing      | []
+  pencil       | [:keys("p")]
+  one_tap      | [:keys("space")]
+  new_word     | [:keys("shift+right")]
+  listed_word  | [:keys("shift+right shift+right")]
+  half_splice  | [:keys("space s")]
+  splice       | [:keys("space s right space")]
+  asked_splice | [:keys("space s right space a")]
 }
 
 test "a key does just what its button does, and nothing while that's disabled" {
   (hand, command) = (each(Hand.all), each(Command.all))
   (keyed, clicked) = (open_tab("/"), open_tab("/", browser: "mouse"))
-  for tab in [keyed, clicked] { hand.take_up(tab) }
+  for tab in [keyed, clicked] {
+    tab.click("Dig for a shard")
+    follow(tab, hand.steps)
+  }
+
   keyed.press(command.shortcut)
   if clicked.is_enabled(command.label) { clicked.click(command.label) }
   expect keyed.texts(css("main")) == clicked.texts(css("main"))
@@ -166,20 +165,20 @@ test "a key that's been looked up in the rules works once they're closed" {
   expect tab.texts(css(".answer")) == ["tor yes"]
 }
 
-table Way      | clicks: Str                     | key: Str {
-  close_rules  | "How to play,Back to the stone" | ""
-  escape_rules | "How to play"                   | "escape"
-  gallery      | "The Well"                      | ""
-  quarry       | "The Well,The Quarry"           | ""
-  another      | "Try another"                   | ""
-  same_stone   | "The Quarry,The Quarry"         | ""
+// Every way from a control back to a stone.
+table Way      | steps: List<Step> {
+  close_rules  | [:click("How to play"), :click("Back to the stone")]
+  escape_rules | [:click("How to play"), :escape]
+  gallery      | [:click("The Well")]
+  quarry       | [:click("The Well"), :click("The Quarry")]
+  another      | [:click("Try another")]
+  same_stone   | [:click("The Quarry"), :click("The Quarry")]
 }
 
 test "every control that leads to a stone leaves the shortcuts working" {
   way = each(Way.all)
   tab = open_tab("/?stone=8")
-  for control in way.clicks.split(',') { tab.click(control) }
-  if way.key != "" { tab.press(way.key) }
+  follow(tab, way.steps)
   tab.press("p")
   expect tab.attribute("Pencil", "aria-pressed") == "true"
 }

@@ -1,7 +1,7 @@
 import test_tabs { BrowserTab, css, open_tab, wait }
 import ../fixtures { listing }
 import ../planting { open_doorstep_listing, plant, save_of }
-import ../playing { ask, select, spacing, splice, write }
+import ../playing { Step, ask, follow, select, spacing, splice, write }
 
 with test_tabs
 
@@ -146,27 +146,21 @@ test "a dig's message goes at once when a word is erased, or another stone is ch
   }
 }
 
-// What can follow a dig. Steps with a capital are buttons, and the others are keys.
-table Sequel     | steps: Str                            | ends_message: Bool {
-  ask            | "shift+right,a"                       | false
-  write          | "shift+right,w"                       | false
-  mark           | "p,space"                             | false
-  read           | "Show him your reading"               | false
-  keep_notes     | "Start this stone over,Keep my notes" | false
-  start_over     | "Start this stone over,Start over"    | true
-  erase_real     | "Erase kun"                           | true
-  erase_false    | "Erase elam"                          | true
-  erase_newer    | "shift+right,w,Erase to"              | true
-  gallery        | "The Well"                            | true
-  quarry         | "The Quarry"                          | true
-  next_stone     | "Show him your reading,Next stone"    | true
-  there_and_back | "The Well,The Doorstep"               | true
-}
-
-fn Sequel.follow_in(self, tab: BrowserTab) {
-  for step in @steps.split(',') {
-    if step[0] is 'A'..='Z' { tab.click(step) } else { tab.press_in(css("#inscription"), step) }
-  }
+// What can follow a dig.
+table Sequel     | ends_message: Bool | steps: List<Step> {
+  ask            | false              | [:keys("shift+right a")]
+  write          | false              | [:keys("shift+right w")]
+  mark           | false              | [:keys("p space")]
+  read           | false              | [:click("Show him your reading")]
+  keep_notes     | false              | [:click("Start this stone over"), :click("Keep my notes")]
+  start_over     | true               | [:click("Start this stone over"), :click("Start over")]
+  erase_real     | true               | [:click("Erase kun")]
+  erase_false    | true               | [:click("Erase elam")]
+  erase_newer    | true               | [:keys("shift+right w"), :click("Erase to")]
+  gallery        | true               | [:click("The Well")]
+  quarry         | true               | [:click("The Quarry")]
+  next_stone     | true               | [:click("Show him your reading"), :click("Next stone")]
+  there_and_back | true               | [:click("The Well"), :click("The Doorstep")]
 }
 
 fn open_and_dig_twice() -> BrowserTab {
@@ -179,7 +173,7 @@ fn open_and_dig_twice() -> BrowserTab {
 test "a dig's message lasts five seconds, unless its stone is left or any word leaves the list" {
   sequel = each(Sequel.all)
   tab = open_and_dig_twice()
-  sequel.follow_in(tab)
+  follow(tab, sequel.steps)
   expect says_none_is_missing(tab) != sequel.ends_message
   wait(5s)
   expect not says_none_is_missing(tab)
@@ -187,7 +181,7 @@ test "a dig's message lasts five seconds, unless its stone is left or any word l
 
 test "a dig's message goes when another tab takes a word from the list" {
   tab = open_and_dig_twice()
-  each(Sequel.start_over, Sequel.erase_real, Sequel.erase_false).follow_in(open_tab("/"))
+  follow(open_tab("/"), each(Sequel.start_over, Sequel.erase_real, Sequel.erase_false).steps)
   expect not says_none_is_missing(tab)
 }
 

@@ -1,7 +1,7 @@
 import test_tabs { BoundingBox, BrowserTab, css, open_blank_tab }
-import ../fixtures { relic_at }
+import ../fixtures { listing, relic_at }
 import ../planting { plant_notes }
-import ../playing { aim_at, ask, bench_line, flagged, move_mouse, select, splice }
+import ../playing { Step, aim_at, ask, bench_line, flagged, follow, move_mouse, select, splice }
 import ../rules/notebook { Notebook }
 
 with test_tabs
@@ -67,35 +67,34 @@ test "on a phone a long line is in view with the buttons, and the bench stays sm
   expect flagged(tab).size == 1 and not tab.overflows_horizontally(css("html"))
 }
 
-// Each thing that the bench can hold, at its longest. The keys are pressed on the stone.
-table Scene   | listed: Listed | is_read: Bool | keys: Str {
-  greeting    | :nothing       | false         | ""
-  pencil      | :nothing       | false         | "p"
-  long_answer | :nothing       | false         | "space down down down down down space a"
-  long_splice | :nothing       | false         | "space down down down down space s space up up up space"
-  reading     | :real          | false         | "space down down down down down space"
-  warning     | :whole         | false         | "space down down down down down space"
-  warned_no   | :whole         | false         | "space down down down down down space a"
-  read        | :real          | true          | ""
+// Each thing that the bench can hold, at its longest.
+table Scene   | notes: Notes | steps: List<Step> {
+  greeting    | :blank       | []
+  pencil      | :blank       | [:keys("p")]
+  long_answer | :blank       | [:keys("space down down down down down space a")]
+  long_splice | :blank       | [:keys("space down down down down space s space up up up space")]
+  reading     | :real        | [:keys("space down down down down down space")]
+  warning     | :whole       | [:keys("space down down down down down space")]
+  warned_no   | :whole       | [:keys("space down down down down down space a")]
+  read        | :won         | []
 }
 
 // With the whole inscription as its one word, a reading gets the longest warning.
-type Listed = nothing | real | whole
+type Notes = blank | real | whole | won
 
 // Sets the scene on the King's Stele, which is the tallest stone of the gallery.
 fn Scene.set(self, tab: BrowserTab) {
   relic = relic_at(7)
-  words = relic.words()
-  var notes = Notebook { readings_shown: if @is_read { [words] } else { [] } }
-  match @listed {
-    :nothing => {}
-    :real => for word in words { notes.pencil.write(word) }
-    :whole => notes.pencil.write(relic.stone.letters)
+  notes = match @notes {
+    :blank => Notebook {}
+    :real => listing(relic.words())
+    :whole => listing([relic.stone.letters])
+    :won => Notebook { ..listing(relic.words()), readings_shown: [relic.words()] }
   }
 
   plant_notes(tab, 7, notes)
   tab.visit("/?stone=7")
-  for key in @keys.words() { tab.press_in(css("#inscription"), key) }
+  follow(tab, @steps)
   tab.scroll_by(css(".bench"), 0.0, -2000.0)
 }
 
