@@ -1,9 +1,7 @@
 import json
 import test_tabs { css, open_tab, wait }
 import ./fixtures { about, listing, relic_at, spliced }
-import ./planting {
-  Save, open_doorstep_listing, open_doorstep_with, plant, plant_notes, plant_text, saved_text,
-}
+import ./planting { Save, open_doorstep_listing, open_doorstep_with, plant, plant_notes, plant_text, saved_text }
 import ./playing { Step, ask, follow, is_warned, position, select, solve_doorstep }
 import ./rules/notebook { Notebook }
 import ./rules/stone { Stone }

@@ -95,10 +95,10 @@ pub fn write(tab: BrowserTab, first: Int, last: Int) {
   tab.click("Write it down")
 }
 
-// Marks the gap after each letter, or rubs its mark out. These letters are counted from 1.
+// Marks the gap after each letter, or rubs its mark out.
 pub fn mark_after(tab: BrowserTab, letters: [Int]) {
   tab.click("Pencil")
-  for letter in letters { select(tab, letter - 1, letter - 1) }
+  for letter in letters { select(tab, letter, letter) }
   tab.click("Pencil")
 }
 

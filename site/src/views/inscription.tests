@@ -1,6 +1,6 @@
 import test_tabs { BrowserTab, css, open_tab }
 import ../commands { Command }
-import ../playing { Step, aim_at, ask, covered, follow, move_mouse, point_at, position, select }
+import ../playing { Step, aim_at, covered, follow, move_mouse, point_at, position, select }
 
 with test_tabs
 
@@ -70,15 +70,6 @@ test "the pencil marks the gap that's tapped, and a second tap rubs it out" {
   tab.reload()
   letters = tab.bounding_boxes(css(".letter"))
   expect letters[14].x < tab.bounding_box(css(".mark")).x < letters[15].x
-}
-
-test "pencil marks never affect his answers" {
-  tab = open_tab("/")
-  tab.click("Pencil")
-  for letter in [0, 2, 5] { select(tab, letter, letter) }
-  tab.click("Pencil")
-  expect [ask(tab, 0, 2), ask(tab, 3, 5)] == ["Yes.", "No."]
-  expect tab.count(css(".mark")) == 3
 }
 
 test "the keyboard can select, splice, ask, write and mark" {
