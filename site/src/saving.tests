@@ -1,11 +1,178 @@
+// Opening saved notes, what each move saves, and what happens while storage is full.
 import json
 import test_tabs { BrowserTab, css, open_tab, wait }
-import ./fixtures { about, relic_at }
-import ./planting { plant_text, saved_text }
-import ./playing { ask, is_warned, press_keys, solve_doorstep, write }
+import ./fixtures { about, listing, relic_at, spliced }
+import ./planting {
+  Save, open_doorstep_listing, open_doorstep_with, plant, plant_notes, plant_text, saved_text,
+}
+import ./playing { Step, ask, follow, is_warned, press_keys, select, solve_doorstep, write }
+import ./rules/notebook { Notebook }
 import ./rules/shelf { Shelf }
+import ./rules/stone { Stone }
+import ./stones/relic { Relic }
 
 with test_tabs
+
+const first_release_shelf: Str = embed "samples/first_shelf.json"
+const unscreened_shelf: Str = embed "samples/unscreened_shelf.json"
+
+test "notes that the first release saved still open beside their stones" {
+  tab = open_tab("/")
+  plant_text(tab, first_release_shelf)
+  tab.visit("/")
+  expect tab.texts(css("hgroup h2")) == ["Quarry Stone 9"]
+  expect tab.texts(css(".result")) == ["Read in 18 questions."]
+  tab.click("The Well")
+  expect tab.texts(css("#words li")) == ["lu ×6 found on a shard"]
+  expect tab.texts(css(".answer")) == ["lu+ir no", "lu yes"]
+  expect tab.texts(css("#cost")) == ["5 questions"] and tab.count(css(".mark")) == 1
+}
+
+// It was saved with a question on 561, which was offensive then, and one on 562.
+test "a stone that was replaced has an empty notebook, and its neighbor keeps its own" {
+  tab = open_tab("/?stone=561")
+  plant_text(tab, unscreened_shelf)
+  tab.reload()
+  expect tab.texts(css("#cost")) == ["0 questions"] and tab.count(css(".answer")) == 0
+  tab.click("Try another")
+  expect tab.texts(css("#cost")) == ["1 question"] and tab.texts(css(".answer")) == ["seso yes"]
+}
+
+test "a question stays with its stone while others are played" {
+  tab = open_tab("/")
+  for number in [1, 8, 9] {
+    tab.visit("/?stone={number}")
+    ask(tab, 0, 2)
+  }
+
+  for (number, answer) in [(1, "tor yes"), (8, "umu no"), (9, "ozo yes")] {
+    tab.visit("/?stone={number}")
+    expect tab.texts(css("#cost")) == ["1 question"] and tab.texts(css(".answer")) == [answer]
+  }
+}
+
+test "a damaged save leaves the page playable" {
+  tab = open_tab("/")
+  plant_text(
+    tab,
+    each(
+      `{"notebooks": 7`,
+      `{"notebooks": {"torselamikunselamikunamiamitor": {"pencil": {"marks": [0, 99], "entries": [{"word": "", "pigment": 50}]}, "questions": [{"first": {"from": 5, "to": 99}}]}}}`,
+    ),
+  )
+  tab.reload()
+  expect ask(tab, 0, 2) == "Yes." and tab.texts(css("#cost")) == ["1 question"]
+}
+
+test "starting over wipes only the stone in play" {
+  tab = open_tab("/?stone=1")
+  tab.click("Dig for a shard")
+  tab.click("The Well")
+  tab.click("Dig for a shard")
+  tab.click("Start this stone over")
+  tab.click("Start over")
+  expect tab.texts(css("#cost")) == ["0 questions"]
+  tab.click("The Doorstep")
+  expect tab.texts(css("#cost")) == ["3 questions"]
+}
+
+test "going back while it asks about starting over wipes no other stone" {
+  tab = open_tab("/?stone=1")
+  tab.click("Dig for a shard")
+  tab.click("The Well")
+  tab.click("Start this stone over")
+  tab.back()
+  if tab.count(css("dialog.confirm")) > 0 { tab.click("Start over") }
+  expect tab.texts(css("#cost")) == ["3 questions"]
+}
+
+test "two tabs write in the same notebook" {
+  (one, other) = (open_tab("/"), open_tab("/"))
+  select(one, 0, 2)
+  ask(other, 3, 5)
+  one.click("Ask him")
+  expect other.texts(css(".answer")) == ["tor yes", "sel no"]
+}
+
+test "a tab that slept through the reading of a stone can't add to its count" {
+  (awake, asleep) = (open_tab("/"), open_tab("/", browser: "asleep"))
+  solve_doorstep(awake)
+  plant_text(asleep, saved_text(awake), is_heard: false)
+  ask(asleep, 0, 1)
+  expect asleep.texts(css(".result")) == ["Read in 0 questions."]
+}
+
+// Every way to change a stone's notes.
+table PageMove | steps: List<Step> {
+  ask          | [:keys("shift+right a")]
+  splice       | [:keys("space s right space a")]
+  write        | [:keys("shift+right w")]
+  mark         | [:keys("p space")]
+  erase        | [:click("Erase tor")]
+  dig          | [:click("Dig for a shard")]
+  show         | [:click("Show him your reading")]
+  start_over   | [:click("Start this stone over"), :click("Start over")]
+}
+
+test "no move changes the notes of a stone that's been read, whatever its tab had drawn" {
+  move = each(PageMove.all.filter(move => move != :start_over))
+
+  // The second word is laid in place of two real ones, so this list is a wrong reading.
+  notes = listing(["tor", "selamikun", "selami", "kun", "ami"])
+  won = Notebook { ..notes, readings_shown: [relic_at(1).words()] }
+  tab = open_doorstep_with(notes)
+  plant_notes(tab, 1, won, is_heard: false)
+  follow(tab, move.steps)
+  expect tab.texts(css(".result")) == ["Read in 0 questions."]
+  expect saved_text(tab)?.contains(json.encode(won)) == true
+}
+
+// There's a note of every kind, and every move can be made.
+fn full_notebook(relic: Relic) -> Notebook {
+  var notes = Notebook { questions: [about(4, 8)], readings_shown: [[relic.stone.letters]] }
+  _ = notes.dig(relic.stone)
+  for word in relic.words() { notes.pencil.write(word) }
+  notes.pencil.write("tor")
+  notes.pencil.toggle_mark(relic.words()[0].size)
+  notes
+}
+
+fn PageMove.make_on(self, edit notes: Notebook, stone: Stone) {
+  match self {
+    :ask => _ = notes.ask(stone, about(0, 1))
+    :splice => _ = notes.ask(stone, spliced(about(0, 0), about(1, 1)))
+    :write => notes.pencil.write(stone.letters[..2])
+    :mark => notes.pencil.toggle_mark(1)
+    :erase => notes.pencil.erase("tor")
+    :dig => _ = notes.dig(stone)
+    :show => _ = notes.show_reading(stone)
+    :start_over => notes = Notebook {}
+  }
+}
+
+test "a move or a fresh start changes just what it should, of all that's saved for every stone" {
+  set_time_limit(120s)
+  var notebooks =
+    Map.of([1, 2, 8, 9].map(relic_at), relic => (relic.stone.letters, full_notebook(relic)))
+  save = Save { notebooks, last_quarried: each(none, some(8), some(9)) }
+  number = each(1, 9)
+  stone = relic_at(number).stone
+  tab = open_tab("/?stone={number}")
+  plant(tab, save)
+  move = each(PageMove.all)
+  follow(tab, move.steps)
+  move.make_on(edit notebooks.get_or_insert(stone.letters, Notebook {}), stone)
+  expect json.decode<Save>(saved_text(tab) else "").notebooks == notebooks
+}
+
+test "each kind of move, and a fresh start, brings the notice back while storage is full" {
+  tab = open_doorstep_listing(["tor", "selami", "kun", "ami", "elam"])
+  tab.set_storage_full(true)
+  tab.click("Erase elam")
+  tab.click("Dismiss")
+  follow(tab, each(PageMove.all).steps)
+  expect is_warned(tab)
+}
 
 test "a dismissed notice comes back with the next move that isn't saved" {
   tab = open_tab("/")

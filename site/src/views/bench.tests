@@ -58,14 +58,6 @@ test "a listed word, or an answer about one stretch, can be the second half of a
   expect tab.texts(css("#cost")) == ["2 questions"]
 }
 
-test "two tabs write in the same notebook" {
-  (one, other) = (open_tab("/"), open_tab("/"))
-  select(one, 0, 2)
-  ask(other, 3, 5)
-  one.click("Ask him")
-  expect other.texts(css(".answer")) == ["tor yes", "sel no"]
-}
-
 test "a reading can be shown once no letter is loose, and a wrong one costs a question" {
   set_time_limit(120s)
   tab = open_tab("/")
