@@ -1,7 +1,7 @@
-import test_tabs { css, open_tab, wait }
+import test_tabs { css, open_tab }
 import ./fixtures { relic_at }
 import ./planting { Save, plant, plant_notes }
-import ./playing { ask, position, select, solve_doorstep }
+import ./playing { ask, select, solve_doorstep }
 import ./rules/notebook { Notebook }
 
 with test_tabs
@@ -119,23 +119,6 @@ test "play in another tab doesn't swap the stone that the plain address opened" 
   (idle, busy) = (open_tab("/"), open_tab("/?stone=3"))
   busy.click("Dig for a shard")
   expect idle.texts(css(title)) == ["The Doorstep"]
-}
-
-test "on a phone the largest stone fits, and the bench is in reach" {
-  tab = open_tab("/?stone=7")
-  tab.resize(360, 700)
-  wait(2s)
-  expect not tab.overflows_horizontally(css("html"))
-  expect tab.bounding_box("Ask him").y < 660.0
-  expect position(tab, 8).1 < position(tab, 9).1
-  expect ask(tab, 8, 10) == "Yes."
-}
-
-test "choosing a tall stone on a phone doesn't scroll the top bar away" {
-  tab = open_tab("/")
-  tab.resize(360, 640)
-  tab.click("The King's Stele")
-  expect tab.bounding_box(css("h1")).y >= 0.0
 }
 
 test "nothing that's done at random breaks the page" {

@@ -1,7 +1,9 @@
 // What a pencil mark does to the spacing, the word notes and the reading.
 import test_tabs { BrowserTab, css, open_tab }
 import ./planting { open_doorstep_listing }
-import ./playing { ask, bench_line, covered, flagged, mark_after, position, select, spacing, splice, write }
+import ./playing {
+  ask, bench_line, covered, flagged, mark_after, position, select, spacing, splice, write,
+}
 
 with test_tabs
 

@@ -44,18 +44,6 @@ pub fn select(tab: BrowserTab, first: Int, last: Int) {
   tab.pointer_up()
 }
 
-// Where a letter's middle is in the window.
-pub fn aim_at(tab: BrowserTab, at: Int) -> (F64, F64) {
-  box = tab.bounding_box(css(".letter:nth-child({at + 1})"))
-  (box.x + box.width / 2.0, box.y + box.height / 2.0)
-}
-
-// A hand doesn't follow the stone if that moves, as `select` does.
-pub fn move_mouse(tab: BrowserTab, to: (F64, F64)) {
-  page = tab.bounding_box(css("html"))
-  tab.point_at(css("html"), to.0 - page.x, to.1 - page.y)
-}
-
 // The first and last letters that each rectangle of a highlight covers, as in "3-9".
 pub fn covered(tab: BrowserTab, kind: Str) -> List<Text> {
   letters = tab.bounding_boxes(css(".letter"))

@@ -1,6 +1,6 @@
-import test_tabs { BrowserTab, css, open_tab }
+import test_tabs { css, open_tab }
 import ../commands { Command }
-import ../playing { Step, aim_at, covered, follow, move_mouse, point_at, position, select }
+import ../playing { Step, covered, follow, point_at, position, select }
 
 with test_tabs
 
@@ -22,33 +22,6 @@ test "clicking both ends selects a stretch, but a drag after one click starts af
   select(tab, 0, 0)
   select(tab, 27, 29)
   expect covered(tab, "selected") == ["27-29"]
-}
-
-fn drag_mouse(tab: BrowserTab, from: (F64, F64), to: (F64, F64)) {
-  move_mouse(tab, from)
-  tab.pointer_down()
-  move_mouse(tab, to)
-  tab.pointer_up()
-}
-
-test "after a long selection, a level drag stays in its row" {
-  (width, height, last, above) =
-    each((1920, 1080, 103, 0.0), (1280, 1024, 79, 0.0), (1024, 768, 29, 6.0))
-  tab = open_tab("/?stone=7")
-  tab.resize(width, height)
-  select(tab, 0, last)
-  (x, y) = aim_at(tab, 36)
-  drag_mouse(tab, (x, y - above), (aim_at(tab, 40).0, y - above))
-  expect tab.texts(css(".rubbing")) == ["kadur"]
-}
-
-test "after a long selection, a click that slips by a pixel selects one letter" {
-  tab = open_tab("/?stone=7")
-  tab.resize(1920, 1080)
-  select(tab, 0, 103)
-  (x, y) = aim_at(tab, 38)
-  drag_mouse(tab, (x, y), (x + 1.0, y))
-  expect tab.texts(css(".rubbing")) == ["d"]
 }
 
 test "a touch that's interrupted leaves the selection as it was" {

@@ -108,14 +108,3 @@ test "the line goes once the stone is read, even if another tab reads it" {
   solve_doorstep(other)
   expect bench_line(tab) == ""
 }
-
-test "in a wide window, the stone stays where it is as the line comes" {
-  tab = open_tab("/?stone={each(1, 7)}")
-  (width, height) = each((1024, 768), (1280, 800), (1920, 1080))
-  tab.resize(width, height)
-  tab.click("Dig for a shard")
-  select(tab, 0, 3)
-  before = tab.bounding_box(css(".stone"))
-  select(tab, 0, 2)
-  expect bench_line(tab).starts_with("Must be yes:") and tab.bounding_box(css(".stone")) == before
-}

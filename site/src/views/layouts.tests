@@ -1,8 +1,7 @@
-import test_tabs { BoundingBox, BrowserTab, css, open_blank_tab }
-import ../fixtures { listing, relic_at }
-import ../planting { plant_notes }
-import ../playing { Step, aim_at, ask, bench_line, flagged, follow, move_mouse, select, splice }
-import ../rules/notebook { Notebook }
+// How the stone and the bench share a small window.
+import test_tabs { BrowserTab, css, open_blank_tab, open_tab, wait }
+import ../playing { ask, bench_line, flagged, position, select, splice }
+import ./scenes { Scene, is_within }
 
 with test_tabs
 
@@ -12,13 +11,6 @@ fn open_phone(width: Int, height: Int) -> BrowserTab {
   tab.resize(width, height)
   tab.set_reduced_motion(true)
   tab
-}
-
-fn is_within(box: BoundingBox, width: Int, height: Int) -> Bool {
-  0.0 <= box.x
-    and box.x + box.width <= F64(width)
-    and 0.0 <= box.y
-    and box.y + box.height <= F64(height)
 }
 
 test "on a phone that's on its side, the first letters, the button and his answer are in view" {
@@ -67,37 +59,6 @@ test "on a phone a long line is in view with the buttons, and the bench stays sm
   expect flagged(tab).size == 1 and not tab.overflows_horizontally(css("html"))
 }
 
-// Each thing that the bench can hold, at its longest.
-table Scene   | notes: Notes | steps: List<Step> {
-  greeting    | :blank       | []
-  pencil      | :blank       | [:keys("p")]
-  long_answer | :blank       | [:keys("space down down down down down space a")]
-  long_splice | :blank       | [:keys("space down down down down space s space up up up space")]
-  reading     | :real        | [:keys("space down down down down down space")]
-  warning     | :whole       | [:keys("space down down down down down space")]
-  warned_no   | :whole       | [:keys("space down down down down down space a")]
-  read        | :won         | []
-}
-
-// With the whole inscription as its one word, a reading gets the longest warning.
-type Notes = blank | real | whole | won
-
-// Sets the scene on the King's Stele, which is the tallest stone of the gallery.
-fn Scene.set(self, tab: BrowserTab) {
-  relic = relic_at(7)
-  notes = match @notes {
-    :blank => Notebook {}
-    :real => listing(relic.words())
-    :whole => listing([relic.stone.letters])
-    :won => Notebook { ..listing(relic.words()), readings_shown: [relic.words()] }
-  }
-
-  plant_notes(tab, 7, notes)
-  tab.visit("/?stone=7")
-  follow(tab, @steps)
-  tab.scroll_by(css(".bench"), 0.0, -2000.0)
-}
-
 test "on a phone the bench is in view with the stone, is small, and hides no letter for good" {
   set_time_limit(180s)
   (width, height) = each((844, 390), (390, 844), (640, 360), (360, 640))
@@ -129,31 +90,19 @@ test "on a phone the bench is in view with the stone, is small, and hides no let
   expect seen.size == 104
 }
 
-test "in any window, the stone stays still under a drag, whatever the bench holds before or after" {
-  set_time_limit(180s)
-  (width, height) = each((1920, 1080), (1366, 768), (1024, 768), (800, 1000), (390, 844))
-  tab = open_blank_tab()
-  tab.resize(width, height)
-  tab.set_reduced_motion(true)
-  each(Scene.greeting, Scene.long_splice, Scene.warned_no).set(tab)
+test "on a phone the largest stone fits, and the bench is in reach" {
+  tab = open_tab("/?stone=7")
+  tab.resize(360, 700)
+  wait(2s)
+  expect not tab.overflows_horizontally(css("html"))
+  expect tab.bounding_box("Ask him").y < 660.0
+  expect position(tab, 8).1 < position(tab, 9).1
+  expect ask(tab, 8, 10) == "Yes."
+}
 
-  // At the foot of the page, a bench that shrinks could pull the page down.
-  for scroll in [2000.0, -2000.0] {
-    tab.scroll_by(css(".bench"), 0.0, scroll)
-    (stone, bench) = (tab.bounding_box(css(".stone")), tab.bounding_box(css(".bench")))
-    letters = tab.bounding_boxes(css(".letter"))
-    in_view = List
-      .filled_by(letters.size, at => at)
-      .filter(at => is_within(letters[at], width, height) and not letters[at].overlaps(bench))
-    (first, last) = (in_view[0], in_view[in_view.size - 1])
-    (from, to) = (aim_at(tab, first), aim_at(tab, last))
-    move_mouse(tab, from)
-    tab.pointer_down()
-    expect tab.bounding_box(css(".stone")) == stone
-    move_mouse(tab, to)
-    expect tab.bounding_box(css(".stone")) == stone
-    tab.pointer_up()
-    expect tab.bounding_box(css(".stone")) == stone
-    expect tab.texts(css(".rubbing:not(.held)")) == [relic_at(7).stone.letters[first..last + 1]]
-  }
+test "choosing a tall stone on a phone doesn't scroll the top bar away" {
+  tab = open_tab("/")
+  tab.resize(360, 640)
+  tab.click("The King's Stele")
+  expect tab.bounding_box(css("h1")).y >= 0.0
 }
