@@ -5,7 +5,9 @@ import ./fixtures { about, listing, relic_at, spliced }
 import ./planting {
   Save, open_doorstep_listing, open_doorstep_with, plant, plant_notes, plant_text, saved_text,
 }
-import ./playing { Step, ask, follow, is_warned, press_keys, select, solve_doorstep, write }
+import ./playing {
+  Step, ask, follow, is_warned, mark_after, press_keys, select, solve_doorstep, write,
+}
 import ./rules/notebook { Notebook }
 import ./rules/shelf { Shelf }
 import ./rules/stone { Stone }
@@ -213,6 +215,27 @@ test "moves that weren't saved stay in play, and are saved with the next once th
   expect not is_warned(tab)
   tab.reload()
   expect tab.texts(css("#words .word")) == ["tor", "selami", "kun"]
+}
+
+test "unsaved moves and their notice outlast a visit to another stone, and a mark saves them" {
+  tab = open_tab("/")
+  tab.set_storage_full(true)
+  ask(tab, 0, 2)
+  tab.click("OK")
+  select(tab, 3, 8)
+  expect not is_warned(tab)
+  tab.click("Write it down")
+  expect is_warned(tab)
+  tab.click("The Well")
+  expect is_warned(tab)
+  tab.click("The Doorstep")
+  expect tab.texts(css("#words .word, .answer")) == ["selami", "tor yes"]
+  tab.set_storage_full(false)
+  mark_after(tab, [2])
+  expect not is_warned(tab)
+  tab.reload()
+  expect tab.texts(css("#words .word, .answer")) == ["selami", "tor yes"]
+  expect tab.count(css(".mark")) == 1
 }
 
 test "moves that weren't saved go as soon as another tab saves, and their notice stays" {

@@ -1,7 +1,7 @@
 import test_tabs { BrowserTab, css, open_tab }
 import ../fixtures { about, listing, spliced }
 import ../planting { open_doorstep_listing, open_doorstep_with }
-import ../playing { ask, covered, press_keys, select, solve_doorstep, write }
+import ../playing { ask, covered, flagged, press_keys, select, solve_doorstep, write }
 import ../rules/notebook { Notebook }
 
 with test_tabs
@@ -20,9 +20,48 @@ test "his answer shows only beside the letters that it was about, and asking aga
   expect ask(tab, 0, 2) == "Yes."
   select(tab, 6, 8)
   expect tab.count(css(".remark strong")) == 0
-  expect tab.texts(css(".tray > *")) == ["ami", "Appears 4 times."]
+  expect tray(tab) == ["ami", "Appears 4 times."]
   expect ask(tab, 27, 29) == "Yes."
   expect tab.texts(css("#cost")) == ["1 question"]
+}
+
+// The letters on the bench, and then the advice or the button that's beside them.
+fn tray(tab: BrowserTab) -> List<Text> { tab.texts(css(".tray > *")) }
+
+test "the bench's advice follows each step of a tap, a splice and the pencil" {
+  tab = open_tab("/")
+  first_advice = "Drag across some letters, or tap the first and then the last."
+  expect tray(tab) == [first_advice]
+  select(tab, 0, 0)
+  expect tray(tab) == ["t", "Tap another letter to end the stretch there."]
+  select(tab, 5, 5)
+  expect tray(tab) == ["torsel", "Appears only here."]
+  tab.click("Splice")
+  expect tray(tab) == ["torsel", "Now select a second stretch to join to it."]
+  select(tab, 6, 8)
+  expect tray(tab) == ["torsel", "ami", "He reads a splice as one run of letters."]
+  tab.click("Pencil")
+  expect tray(tab) == ["Tap between two letters to make a mark, or to rub one out."]
+  tab.click("Pencil")
+  expect tray(tab) == [first_advice] and tab.attribute("Splice", "aria-pressed") == "false"
+  expect tab.is_disabled("Splice")
+}
+
+test "he greets, refuses and then asks for a reading, whose button makes way for a splice" {
+  tab = open_tab("/")
+  expect tab.texts(css(".remark"))
+    == ["Find the words. I'll say only if a stretch divides wholly into words."]
+  ask(tab, 0, 1)
+  expect tab.texts(css(".remark")) == ["No. However I cut that, something is left over."]
+  write(tab, 0, 28)
+  expect tab.texts(css("#loose")) == ["1 letter is not yet in a word."]
+  write(tab, 29, 29)
+  expect tab.texts(css(".remark")) == ["No letters left over? Then show me how you read it."]
+  select(tab, 0, 2)
+  tab.click("Splice")
+  expect not tab.is_visible("Show him your reading")
+  tab.click("Splice")
+  expect tray(tab) == ["tor", "Show him your reading"]
 }
 
 test "a splice is read as one run, and can be brought back from the notebook" {
@@ -56,6 +95,35 @@ test "a listed word, or an answer about one stretch, can be the second half of a
   tab.click("tor+kun yes")
   expect tab.texts(css(".rubbing")) == ["tor", "kun"]
   expect tab.texts(css("#cost")) == ["2 questions"]
+}
+
+test "a clicked word is its first appearance, and stays in a splice after it's erased" {
+  tab = open_tab("/")
+  write(tab, 9, 11)
+  select(tab, 18, 20)
+  for button in ["Splice", "Select kun"] { tab.click(button) }
+  expect covered(tab, "held") == ["18-19", "20-20"]
+  expect covered(tab, "selected") == ["9-9", "10-11"]
+  tab.click("Erase kun")
+  expect tab.texts(css(".rubbing")) == ["kun", "kun"]
+  tab.click("Ask him")
+  expect flagged(tab) == ["kun+kun yes not in your words yet"]
+}
+
+test "clicking a word or an answer puts the pencil down" {
+  tab = open_tab("/")
+  write(tab, 0, 2)
+  ask(tab, 9, 11)
+  for (button, letters) in [("Select tor", "tor"), ("kun yes", "kun")] {
+    tab.click("Pencil")
+    expect tab.attribute("Pencil", "aria-pressed") == "true"
+    tab.click(button)
+    expect tab.attribute("Pencil", "aria-pressed") == "false"
+    expect tab.texts(css(".rubbing")) == [letters]
+  }
+
+  expect tab.texts(css(".remark")) == ["Yes. That divides wholly into words I know."]
+  expect tab.count(css(".mark")) == 0 and tab.texts(css("#cost")) == ["1 question"]
 }
 
 test "a reading can be shown once no letter is loose, and a wrong one costs a question" {

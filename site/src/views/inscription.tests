@@ -1,6 +1,9 @@
-import test_tabs { css, open_tab }
+import test_tabs { BrowserTab, css, open_tab, wait }
 import ../commands { Command }
-import ../playing { Step, covered, follow, point_at, position, select }
+import ../planting { saved_text }
+import ../playing {
+  Step, covered, follow, mark_after, point_at, position, press_keys, select, spacing, write,
+}
 
 with test_tabs
 
@@ -55,6 +58,41 @@ test "the keyboard can select, splice, ask, write and mark" {
   expect tab.texts(css("#cursor")) == ["i, letter 24"]
   for key in "escape p space".words() { tab.press(key) }
   expect tab.count(css(".rubbing")) == 0 and tab.count(css(".mark")) == 1
+}
+
+// The letter before each mark, once they've all stopped moving.
+fn marked_after(tab: BrowserTab) -> List<Int> {
+  wait(2s)
+  letters = tab.bounding_boxes(css(".letter"))
+  tab.bounding_boxes(css(".mark")).map(mark => {
+    letters.find_last_where(letter => letter.x < mark.x and letter.y < mark.y + mark.height)
+      else panic("it follows no letter")
+  })
+}
+
+test "the cursor stops at the last letter, after which there's no gap to mark" {
+  tab = open_tab("/")
+  press_keys(tab, "p down down" + " right".repeat(10))
+  expect tab.texts(css("#cursor")) == ["r, letter 30"]
+  press_keys(tab, "space")
+  expect tab.count(css(".mark")) == 0 and saved_text(tab) is none
+  press_keys(tab, "down left space")
+  expect tab.texts(css("#cursor")) == ["o, letter 29"] and marked_after(tab) == [28]
+}
+
+test "at a phone's width the rows are shorter, and keep the spaces, the marks and the selection" {
+  tab = open_tab("/")
+  tab.resize(601, 800)
+  write(tab, 9, 11)
+  mark_after(tab, [2])
+  select(tab, 6, 8)
+  wide = "torselami k/un selami ku/n amiamitor"
+  expect spacing(tab) == wide
+  tab.resize(600, 800)
+  expect spacing(tab) == "torselam/i kun sela/mi kun ami/amitor"
+  expect marked_after(tab) == [2] and covered(tab, "selected") == ["6-7", "8-8"]
+  tab.resize(601, 800)
+  expect spacing(tab) == wide
 }
 
 test "a shortcut works when nothing has the focus, but not behind the rules" {

@@ -135,6 +135,20 @@ fn says_none_is_missing(tab: BrowserTab) -> Bool {
   tab.is_visible("You have every real word already. Erase any that don't belong.")
 }
 
+test "a dig's message goes at OK, and comes back with the next dig" {
+  tab = open_tab("/")
+  for (first, last) in [(0, 2), (3, 8), (9, 11), (21, 23)] { write(tab, first, last) }
+  tab.click("Dig for a shard")
+  tab.click("OK")
+  expect not says_none_is_missing(tab)
+  tab.click("Dig for a shard")
+  expect says_none_is_missing(tab)
+  expect tab.texts(css("#words li", showing: "shard"))
+    == ["tor ×2 found on a shard", "selami ×2 found on a shard"]
+  expect tab.texts(css("#cost")) == ["6 questions"]
+  expect tab.texts(css(".spent")) == ["6 went on 2 shards."]
+}
+
 test "a dig's message goes at once when a word is erased, or another stone is chosen" {
   tab = open_doorstep_listing(["tor", "selami", "kun", "ami", "sel"])
   for button in ["Erase sel", "Erase kun", "The Well"] {
