@@ -8,5 +8,7 @@ limits site
   only site/src/rules/notebook may use site/src/rules/stone.Stone.says_yes
   only site/src/rules/notebook may use site/src/rules/stone.Stone.reads_as
   only site/src/rules/notebook may use site/src/rules/stone.Stone.word_missing_from
+  // Only the game reaches the saved notes, so a view can change them only by a move.
+  only site/src/game may use site/src/saving.stet
 
 ui site/

@@ -1,44 +1,34 @@
-// The stone that's being played, and the notebooks that the browser keeps. No view is handed a
+// The stone that's being played, its notebook and the moves on it. No view is handed a
 // stone until it's been read, so what this file shares is all that the page can give away. Whatever
 // it works out from a stone needs a line in rules/secrecy.stet.
-import json
 import router
-import storage
-import widgets/toasts
 import ./rules/evidence { Evidence }
 import ./rules/findings { Findings, Objection }
 import ./rules/laurels { Allowance }
 import ./rules/question { Question }
 import ./rules/shelf { Move, Shelf, StoneNumber }
 import ./rules/stone { Stone }
+import ./saving
 import ./stones/gallery
 import ./stones/quarry
 import ./stones/relic { Look, Relic }
 
-const shelf_key = "shelf"
 const first_quarry_number: StoneNumber = gallery.relics().size + 1
 
 // A stone of the gallery, as its link shows it.
 pub data Exhibit { title: Text, look: Look, laurels: Int }
 
-// The slot's own notice doesn't come back once it's been dismissed.
-live saved = storage.slot(shelf_key, Shelf(), shows_notice: false)
-live other_tabs = storage.watch(shelf_key, on.outside_change: catch_up())
-
-// What the browser held when `catch_up` last looked.
-var last_seen: Text? = none
-
-pub live number = number_in_address() else @saved.value.last_played
+pub live number = number_in_address() else saving.shelf.last_played
 pub live next_number: StoneNumber = StoneNumber.of(@number + 1) else first_quarry_number
 pub live is_in_quarry = @number > gallery.relics().size
-pub live quarry_number = @saved.value.last_quarried else first_quarry_number
+pub live quarry_number = saving.shelf.last_quarried else first_quarry_number
 live relic = if @is_in_quarry { quarry.dig_up(@number) } else { gallery.relics()[@number - 1] }
 pub live title = @relic.title
 pub live caption = @relic.caption
 pub live look = @relic.look
 pub live letters = @relic.stone.letters
 pub live vocabulary_size = @relic.stone.vocabulary_size()
-pub live notes = @saved.value.notebook_for(@relic.stone)
+pub live notes = saving.shelf.notebook_for(@relic.stone)
 pub live pieces = @notes.pieces(@relic.stone)
 pub live are_marks_set_aside = @notes.sets_marks_aside(@relic.stone)
 live marks_in_force = @notes.marks_in_force(@relic.stone)
@@ -73,7 +63,7 @@ fn number_in_address() -> StoneNumber? { StoneNumber.of(try router.query("stone"
 
 // It's 0 for a stone that hasn't been read.
 fn laurels_for(stone: Stone) -> Int {
-  kept = @saved.value.notebook_for(stone)
+  kept = saving.shelf.notebook_for(stone)
   if kept.is_solved(stone) {
     Allowance(stone.vocabulary_size()).laurels(kept.cost(stone))
   } else {
@@ -81,37 +71,14 @@ fn laurels_for(stone: Stone) -> Int {
   }
 }
 
-// A slot whose save has failed takes no other tab's notes, and won't save over them either. So if
-// there are any, this gives up the moves that weren't saved, which the player has been told of.
-fn catch_up() {
-  stored = Storage.get(:local, shelf_key)
-  if @saved.has_failed and stored != @last_seen {
-    @saved.set(json.try_decode<Shelf>(stored else "") else Shelf())
-  }
-
-  @last_seen = stored
-}
-
-// Only a toast that has a button goes when its action is stopped.
-action warn_of_unsaved_move() {
-  skip if running
-
-  warning = "Your changes couldn't be saved on this device."
-  _ = await toasts.show_with_button(warning, "OK", kind: :error, duration: 0s)
-}
-
-// The change is made to the newest saved notes, since this tab may have missed another's.
+// Any change also makes this the stone that was last played.
 fn change<R: Owned>(make_change: pure fn(edit Shelf, Stone) -> R) -> R {
   played = copy @relic.stone
   (played_number, is_quarried) = (@number, @is_in_quarry)
-  catch_up()
-  outcome = @saved.change(it => {
+  saving.change(it => {
     it.keep_place(played_number, is_quarried)
     make_change(edit it, played)
   })
-
-  if @saved.has_failed { warn_of_unsaved_move() } else { warn_of_unsaved_move.stop() }
-  outcome
 }
 
 fn play(move: Move) { change((it, stone) => it.play(stone, move)) }

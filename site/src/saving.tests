@@ -299,17 +299,17 @@ test "whatever two tabs do as storage fills and empties, a move is saved for goo
       }
       :unheard => {
         stone = relic_at(3).stone
-        var shelf = saved_shelf(tabs[0])
-        shelf.play(stone, :ask(about(0, index)))
-        plant_text(tabs[0], json.encode(shelf), is_heard: false)
+        var saved = saved_shelf(tabs[0])
+        saved.play(stone, :ask(about(0, index)))
+        plant_text(tabs[0], json.encode(saved), is_heard: false)
         promised.push((3, stone.letters[..index + 1]))
       }
     }
 
-    shelf = saved_shelf(tabs[0])
+    saved = saved_shelf(tabs[0])
     for (number, letters) in promised {
       stone = relic_at(number).stone
-      expect shelf.notebook_for(stone).recall(stone, letters) is not none
+      expect saved.notebook_for(stone).recall(stone, letters) is not none
     }
   }
 }

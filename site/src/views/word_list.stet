@@ -1,7 +1,7 @@
 import icons { Icon }
-import widgets/toasts
 import ../drawing/pigments { pigment_color }
 import ../game
+import ../notices
 import ../rules/evidence { note_for, uses_of }
 import ../rules/notebook { shard_cost }
 import ../rules/pencil { Entry }
@@ -47,15 +47,12 @@ fn dig() {
   if not game.dig() { say_none_is_missing() }
 }
 
-// Only a toast that has a button goes when it's stopped, as the loser of a race is.
 action say_none_is_missing() {
   restart if running
 
   message = "You have every real word already. Erase any that don't belong."
   await race(
-    () => {
-      _ = await toasts.show_with_button(message, "OK", duration: 5s)
-    },
+    () => await notices.show_until_stopped(message, duration: 5s),
     () => await wait_to_leave_or_erase(),
   )
 }
