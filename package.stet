@@ -8,7 +8,8 @@ limits site
   only site/src/rules/notebook may use site/src/rules/stone.Stone.says_yes
   only site/src/rules/notebook may use site/src/rules/stone.Stone.reads_as
   only site/src/rules/notebook may use site/src/rules/stone.Stone.word_missing_from
-  // Only the game reaches the saved notes, so a view can change them only by a move.
-  only site/src/game may use site/src/saving.stet
+  // No view reaches the saved notes, so it can change them only by one of the game's moves.
+  only site/src/game, site/src/address may use site/src/saving.stet
+  only site/src/game may use site/src/saving.change
 
 ui site/

@@ -1,28 +1,27 @@
 // The stone that's being played, its notebook and the moves on it. No view is handed a
 // stone until it's been read, so what this file shares is all that the page can give away. Whatever
 // it works out from a stone needs a line in rules/secrecy.stet.
-import router
+import ./address
 import ./rules/evidence { Evidence }
 import ./rules/findings { Findings, Objection }
 import ./rules/laurels { Allowance }
 import ./rules/question { Question }
-import ./rules/shelf { Move, Shelf, StoneNumber }
+import ./rules/shelf { Move, Shelf }
 import ./rules/stone { Stone }
 import ./saving
 import ./stones/gallery
 import ./stones/quarry
 import ./stones/relic { Look, Relic }
 
-const first_quarry_number: StoneNumber = gallery.relics().size + 1
-
 // A stone of the gallery, as its link shows it.
 pub data Exhibit { title: Text, look: Look, laurels: Int }
 
-pub live number = number_in_address() else saving.shelf.last_played
-pub live next_number: StoneNumber = StoneNumber.of(@number + 1) else first_quarry_number
-pub live is_in_quarry = @number > gallery.relics().size
-pub live quarry_number = saving.shelf.last_quarried else first_quarry_number
-live relic = if @is_in_quarry { quarry.dig_up(@number) } else { gallery.relics()[@number - 1] }
+live relic = if address.is_in_quarry {
+  quarry.dig_up(address.stone_number)
+} else {
+  gallery.relics()[address.stone_number - 1]
+}
+
 pub live title = @relic.title
 pub live caption = @relic.caption
 pub live look = @relic.look
@@ -51,16 +50,6 @@ pub live objection: Objection? = if @stage == :ready {
 pub live exhibits = gallery.relics()
   .map(it => Exhibit { title: it.title, look: it.look, laurels: laurels_for(it.stone) })
 
-// Once the address names the stone, it can be sent to a friend, and play in another tab can't swap
-// the stone in this one.
-task name_the_stone {
-  run while number_in_address() is none
-
-  router.replace("?stone={@number}")
-}
-
-fn number_in_address() -> StoneNumber? { StoneNumber.of(try router.query("stone")?.to_int()) }
-
 // It's 0 for a stone that hasn't been read.
 fn laurels_for(stone: Stone) -> Int {
   kept = saving.shelf.notebook_for(stone)
@@ -74,7 +63,7 @@ fn laurels_for(stone: Stone) -> Int {
 // Any change also makes this the stone that was last played.
 fn change<R: Owned>(make_change: pure fn(edit Shelf, Stone) -> R) -> R {
   played = copy @relic.stone
-  (played_number, is_quarried) = (@number, @is_in_quarry)
+  (played_number, is_quarried) = (address.stone_number, address.is_in_quarry)
   saving.change(it => {
     it.keep_place(played_number, is_quarried)
     make_change(edit it, played)

@@ -1,5 +1,6 @@
 // The stonecutter's bench, and what he says from behind it.
 import icons { Icon }
+import ../address
 import ../drawing/stonecutter { Mood, Stonecutter }
 import ../game
 import ../rules/notebook { Stage }
@@ -57,7 +58,7 @@ view Result() {
     <Laurels count={game.allowance.laurels(game.cost)}/>
     <small>"Read in {game.cost.with_noun("question", "questions")}."</small>
   </p>
-  <a class="button primary next" href="?stone={game.next_number}">
+  <a class="button primary next" href="?stone={address.next_number}">
     "Next stone"<Icon name={icons.arrow_right}/>
   </a>
 }

@@ -1,5 +1,6 @@
 // A link to each stone of the gallery, and one to the quarry.
 import icons { Icon }
+import ../address
 import ../drawing/slab { emblem_icon }
 import ../game { Exhibit }
 import ./workshop { focus_workshop }
@@ -10,10 +11,10 @@ pub view StoneLinks() {
       <StoneLink number={index + 1} exhibit={exhibit}/>
     }
     <a
-      href="?stone={game.quarry_number}"
+      href="?stone={address.quarry_number}"
       aria-label="The Quarry"
       data-tip="The Quarry: stones without end"
-      aria-current={if game.is_in_quarry { "page" }}
+      aria-current={if address.is_in_quarry { "page" }}
       on.click={focus_workshop()}
     >
       <Icon name={icons.pickaxe}/>
@@ -31,7 +32,7 @@ view StoneLink(number: Int, exhibit: Exhibit) {
     class.read={@laurels > 0}
     aria-label={@name}
     data-tip={@name}
-    aria-current={if number == game.number { "page" }}
+    aria-current={if number == address.stone_number { "page" }}
     on.click={focus_workshop()}
   >
     <Icon name={emblem_icon(exhibit.look.emblem)}/>

@@ -1,4 +1,5 @@
 import icons { Icon }
+import ../address
 import ../drawing/pigments { pigment_color }
 import ../game
 import ../notices
@@ -59,11 +60,13 @@ action say_none_is_missing() {
 
 // Any word counts, since a message that outlasted only the false ones would give them away.
 fn wait_to_leave_or_erase() {
-  number = copy game.number
+  number = copy address.stone_number
   loop {
     listed = game.notes.pencil.words()
-    await until game.number != number or game.notes.pencil.words() != listed
-    if game.number != number or listed.any(word => not game.notes.pencil.has(word)) { return }
+    await until address.stone_number != number or game.notes.pencil.words() != listed
+    if address.stone_number != number or listed.any(word => not game.notes.pencil.has(word)) {
+      return
+    }
   }
 }
 

@@ -1,5 +1,6 @@
 // Everything for one stone: the stone itself, the bench below it and the notebook beside it.
 import widgets/shortcuts
+import ../address
 import ../commands
 import ../game
 import ../rules/selection { Selection }
@@ -31,7 +32,7 @@ pub view Workshop() {
         <h2 id="stone-title" tabindex="-1">{game.title}</h2>
         <p>
           "{game.caption} "
-          if game.is_in_quarry { <a href="?stone={game.next_number}">"Try another"</a> }
+          if address.is_in_quarry { <a href="?stone={address.next_number}">"Try another"</a> }
         </p>
       </hgroup>
       <Inscription selection={edit @selection}/>
