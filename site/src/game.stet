@@ -1,6 +1,6 @@
-// The stone that's being played, its notebook and the moves on it. No view is handed a
-// stone until it's been read, so what this file shares is all that the page can give away. Whatever
-// it works out from a stone needs a line in rules/secrecy.stet.
+// The stone that's being played, its notebook and the moves on it. No view is handed a stone until
+// it's been read, so what this file shares is all that the page can give away. Whatever it works
+// out from a stone needs a line in rules/secrecy.stet.
 import ./address
 import ./rules/evidence { Evidence }
 import ./rules/findings { Findings, Objection }
@@ -70,7 +70,7 @@ fn change<R: Owned>(make_change: pure fn(edit Shelf, Stone) -> R) -> R {
   })
 }
 
-fn play(move: Move) { change((it, stone) => it.play(stone, move)) }
+fn play(move: Move) -> ignorable Text? { change((it, stone) => it.play(stone, move)) }
 
 // What the stonecutter said about a question's letters, if he has been asked.
 pub fn recall(question: Question) -> Bool? { @notes.recall(@relic.stone, question.on(@letters)) }
@@ -89,13 +89,7 @@ pub fn toggle_mark(at: Size) { play(:toggle_mark(at)) }
 
 pub fn show_reading() { play(:show_reading) }
 
-// Returns whether a word was added to the list.
-pub fn dig() -> Bool {
-  change((it, stone) => {
-    listed = it.notebook_for(stone).pencil.words()
-    it.play(stone, :dig)
-    it.notebook_for(stone).pencil.words() != listed
-  })
-}
+// Returns the word that it added to the list, if any.
+pub fn dig() -> Text? { play(:dig) }
 
 pub fn start_over() { change((it, stone) => it.start_over(stone)) }

@@ -33,8 +33,9 @@ pub fn Shelf.keep_place(edit self, number: StoneNumber, is_quarried: Bool) {
   if is_quarried { @last_quarried = number }
 }
 
-// Makes a move, unless the stone has been read.
-pub fn Shelf.play(edit self, stone: Stone, move: Move) {
+// Makes a move, unless the stone has been read. If it's a dig that adds a word to the list, it
+// returns that word.
+pub fn Shelf.play(edit self, stone: Stone, move: Move) -> ignorable Text? {
   spec before = (old self).notebook_for(stone)
   claim @differs_only_at(stone, old self)
   claim keeps_notes(before, @notebook_for(stone), move)
@@ -50,16 +51,33 @@ pub fn Shelf.play(edit self, stone: Stone, move: Move) {
     })
   }
 
+  // A dig reports just what it added. If that's nothing, the page says that no word is missing.
+  claim if move == :dig {
+    listed = @notebook_for(stone).pencil.words()
+    match result {
+      some(word) => listed == before.pencil.words() + [word]
+      none => listed == before.pencil.words()
+        and (before.is_solved(stone) or every word: Text {
+          if stone.knows(word) { listed.has(word) }
+        })
+    }
+  }
+
   edit notes = @notebooks.get_or_insert(stone.letters, Notebook {})
-  if notes.is_solved(stone) { return }
+  if notes.is_solved(stone) { return none }
   match move {
     :ask(question) => _ = notes.ask(stone, question)
     :write(word) => notes.pencil.write(word)
     :erase(word) => notes.pencil.erase(word)
     :toggle_mark(at) => notes.pencil.toggle_mark(at)
     :show_reading => _ = notes.show_reading(stone)
-    :dig => _ = notes.dig(stone)
+    :dig => {
+      listed = copy notes.pencil
+      if notes.dig(stone) is some(word) and not listed.has(word) { return word }
+    }
   }
+
+  none
 }
 
 pub fn Shelf.start_over(edit self, stone: Stone) {

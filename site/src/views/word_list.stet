@@ -1,8 +1,7 @@
 import icons { Icon }
-import ../address
+import ../digging
 import ../drawing/pigments { pigment_color }
 import ../game
-import ../notices
 import ../rules/evidence { note_for, uses_of }
 import ../rules/notebook { shard_cost }
 import ../rules/pencil { Entry }
@@ -36,38 +35,12 @@ pub view WordList(on.choose: Question) {
     }
     <div class="hint">
       // A double click mustn't buy two hints.
-      <button class="small" on.click={if event.click_count < 2 { dig() }}>
+      <button class="small" on.click={if event.click_count < 2 { digging.dig() }}>
         <Icon name={icons.shovel}/>"Dig for a shard"
       </button>
       <p class="aside">"One real word, for {shard_cost} questions."</p>
     </div>
   </section>
-}
-
-fn dig() {
-  if not game.dig() { say_none_is_missing() }
-}
-
-action say_none_is_missing() {
-  restart if running
-
-  message = "You have every real word already. Erase any that don't belong."
-  await race(
-    () => await notices.show_until_stopped(message, duration: 5s),
-    () => await wait_to_leave_or_erase(),
-  )
-}
-
-// Any word counts, since a message that outlasted only the false ones would give them away.
-fn wait_to_leave_or_erase() {
-  number = copy address.stone_number
-  loop {
-    listed = game.notes.pencil.words()
-    await until address.stone_number != number or game.notes.pencil.words() != listed
-    if address.stone_number != number or listed.any(word => not game.notes.pencil.has(word)) {
-      return
-    }
-  }
 }
 
 view WordRow(entry: Entry, on.choose: Question) {
