@@ -2,7 +2,7 @@
 // it's been read, so what this file shares is all that the page can give away. Whatever it works
 // out from a stone needs a line in rules/secrecy.stet.
 import ./address
-import ./rules/evidence { Evidence }
+import ./rules/evidence { Evidence, Survey }
 import ./rules/findings { Findings, Objection }
 import ./rules/laurels { Allowance }
 import ./rules/question { Question }
@@ -28,9 +28,8 @@ pub live look = @relic.look
 pub live letters = @relic.stone.letters
 pub live vocabulary_size = @relic.stone.vocabulary_size()
 pub live notes = saving.shelf.notebook_for(@relic.stone)
-pub live pieces = @notes.pieces(@relic.stone)
-pub live are_marks_set_aside = @notes.sets_marks_aside(@relic.stone)
-live marks_in_force = @notes.marks_in_force(@relic.stone)
+live survey = Survey(@notes, @relic.stone)
+pub live spacing = @survey.spacing
 pub live answers = @notes.answers(@relic.stone)
 pub live findings = Findings(@notes, @relic.stone)
 pub live stage = @notes.stage(@relic.stone)
@@ -42,7 +41,7 @@ pub live cost = @notes.cost(@relic.stone)
 
 // Only a reading that he could be shown gets a warning.
 pub live objection: Objection? = if @stage == :ready {
-  @findings.objection_to(@pieces.map(piece => piece.text), @vocabulary_size)
+  @findings.objection_to(@spacing.reading(), @vocabulary_size)
 } else {
   none
 }
@@ -75,9 +74,7 @@ fn play(move: Move) -> ignorable Text? { change((it, stone) => it.play(stone, mo
 // What the stonecutter said about a question's letters, if he has been asked.
 pub fn recall(question: Question) -> Bool? { @notes.recall(@relic.stone, question.on(@letters)) }
 
-pub fn evidence_on(word: Str) -> Evidence {
-  evidence.evidence_on(word, @pieces, @marks_in_force, @notes, @relic.stone)
-}
+pub fn evidence_on(word: Str) -> Evidence { @survey.evidence_on(word) }
 
 pub fn ask(question: Question) { play(:ask(question)) }
 

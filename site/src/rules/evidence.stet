@@ -3,8 +3,8 @@
 import ./division { divides }
 import ./findings { Findings }
 import ./notebook { Notebook }
-import ./pencil { Pencil }
-import ./reading { Piece, is_always_split }
+import ./reading { is_always_split }
+import ./spacing { Spacing }
 import ./stone { Stone }
 
 // A word gets the first of these that applies.
@@ -36,69 +36,53 @@ pub table note_for(evidence: Evidence) -> Str {
   :unasked       => "not asked"
 }
 
-pub fn uses_of(word: Str, pieces: [Piece]) -> Int {
-  pieces.count(piece => piece.is_word and piece.text == word)
+// A notebook beside its stone. The spacing is slow to find, so it's found once for all the words.
+pub type Survey { notes: Notebook, stone: Stone, pub readonly spacing: Spacing }
+  claim @spacing == @notes.spacing(@stone)
+
+pub fn Survey.new(notes: Notebook, stone: Stone) -> Survey {
+  claim identical(result.notes, notes) and identical(result.stone, stone)
+
+  Survey { notes, stone, spacing: notes.spacing(stone) }
 }
 
-// The pieces and the marks in force are slow to find, so the caller does that once for all the
-// words.
-pub fn evidence_on(
-  word: Str,
-  pieces: [Piece],
-  marks: [Size],
-  notes: Notebook,
-  stone: Stone,
-) -> Evidence {
+pub fn Survey.evidence_on(self, word: Str) -> Evidence {
   // A note never puts words in his mouth, and never hides that he said no.
-  claim (result == :on_shard) == any shard in notes.shards { shard == word }
-  claim if result == :accepted { notes.has_asked(stone, word) and stone.can_divide(word) }
-  claim if result == :unasked { not notes.has_asked(stone, word) }
+  claim (result == :on_shard) == any shard in @notes.shards { shard == word }
+  claim if result == :accepted { @notes.has_asked(@stone, word) and @stone.can_divide(word) }
+  claim if result == :unasked { not @notes.has_asked(@stone, word) }
   claim if result != :on_shard {
-    (result == :refused) == (notes.has_asked(stone, word) and not stone.can_divide(word))
+    (result == :refused) == (@notes.has_asked(@stone, word) and not @stone.can_divide(word))
   }
 
   // What the notebook has worked out comes next, and is never hidden by a lesser note.
   claim if result is not (:on_shard | :refused) {
-    match Findings(notes, stone).ruling_out(word) {
+    match Findings(@notes, @stone).ruling_out(word) {
       some(refused) => result == :ruled_out(refused)
       none => result is not :ruled_out(_)
-        and (result == :several_words) == Findings(notes, stone).is_several_words(word)
+        and (result == :several_words) == Findings(@notes, @stone).is_several_words(word)
     }
   }
 
   // A word that's laid nowhere is put down to the marks just when they leave it no place.
   claim if result is :split | :unused {
-    uses_of(word, pieces) == 0 and (result == :split) == is_always_split(word, marks, stone.letters)
+    @spacing.uses_of(word) == 0
+      and (result == :split) == is_always_split(word, @spacing.marks_in_force, @stone.letters)
   }
 
-  if notes.shards.any(shard => shard == word) { return :on_shard }
-  answer = notes.recall(stone, word)
+  if @notes.shards.any(shard => shard == word) { return :on_shard }
+  answer = @notes.recall(@stone, word)
   if answer == false { return :refused }
-  findings = Findings(notes, stone)
+  findings = Findings(@notes, @stone)
   if findings.ruling_out(word) is some(refused) { return :ruled_out(refused) }
 
   // If a real word divided into others, the inscription would have a second division.
   if findings.is_several_words(word) { return :several_words }
-  if divides(notes.pencil.words().filter(other => other != word), word) { return :compound }
-  match uses_of(word, pieces) {
-    0 if is_always_split(word, marks, stone.letters) => :split
+  if divides(@notes.pencil.words().filter(other => other != word), word) { return :compound }
+  match @spacing.uses_of(word) {
+    0 if is_always_split(word, @spacing.marks_in_force, @stone.letters) => :split
     0 => :unused
     1 => :used_once
     else => if answer == true { :accepted } else { :unasked }
   }
-}
-
-// Marks that are set aside count for nothing: all is as it would be in a notebook that had none.
-pub proof fn marks_set_aside_leave_no_trace(
-  stone: Stone,
-  marked: Notebook,
-  unmarked: Notebook,
-  word: Str,
-) {
-  require marked.sets_marks_aside(stone)
-  require identical(unmarked, Notebook { ..marked, pencil: Pencil { ..marked.pencil, marks: [] } })
-  claim marked.pieces(stone) == unmarked.pieces(stone)
-  claim marked.stage(stone) == unmarked.stage(stone)
-  claim evidence_on(word, marked.pieces(stone), marked.marks_in_force(stone), marked, stone)
-    == evidence_on(word, unmarked.pieces(stone), [], unmarked, stone)
 }

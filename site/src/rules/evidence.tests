@@ -5,10 +5,10 @@ import ../stones/relic { Relic }
 
 fn expect_no_doubts(relic: Relic) {
   notes = listing(relic.words())
-  pieces = notes.pieces(relic.stone)
+  survey = Survey(notes, relic.stone)
   for word in notes.pencil.words() {
-    expect not evidence_on(word, pieces, [], notes, relic.stone).is_against()
-    expect uses_of(word, pieces) == relic.words().count(other => other == word)
+    expect not survey.evidence_on(word).is_against()
+    expect survey.spacing.uses_of(word) == relic.words().count(other => other == word)
   }
 }
 

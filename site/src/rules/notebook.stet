@@ -4,7 +4,8 @@ import json { Json }
 import ./division { divides, has_division }
 import ./pencil { Pencil }
 import ./question { Question }
-import ./reading { Piece, can_cover, count_loose, is_spacing, space_out }
+import ./reading { count_loose }
+import ./spacing { Spacing }
 import ./stone { Stone }
 
 pub const shard_cost = 3
@@ -138,55 +139,11 @@ pub fn Notebook.dig(edit self, stone: Stone) -> Text? {
   word
 }
 
-// Whether the words cover the stone, but only by crossing a mark. It's the same for a wrong list as
-// for the right one, since marks that gave way only to the real words would give those away.
-pub fn Notebook.sets_marks_aside(self, stone: Stone) -> Bool {
-  claim result
-    == (has_division(@pencil.words(), stone.letters)
-      and not can_cover(@pencil.words(), @pencil.marks, stone.letters))
+pub fn Notebook.spacing(self, stone: Stone) -> Spacing {
+  // So what's claimed of a spacing holds of this list, these marks and these letters.
+  claim result == Spacing(@pencil.words(), @pencil.marks, stone.letters)
 
-  words = @pencil.words()
-  divides(words, stone.letters)
-    and not space_out(words, @pencil.marks, stone.letters).all(piece => piece.is_word)
-}
-
-// The marks that no word may be laid across.
-pub fn Notebook.marks_in_force(self, stone: Stone) -> List<Size> {
-  claim if @sets_marks_aside(stone) { result.is_empty() } else { result == @pencil.marks }
-
-  if @sets_marks_aside(stone) { [] } else { @pencil.marks }
-}
-
-// The inscription as the word list and the marks space it out.
-pub fn Notebook.pieces(self, stone: Stone) -> List<Piece> {
-  // It's this list on these letters, off the marks in force, and no such spacing leaves fewer
-  // loose.
-  spec marks = @marks_in_force(stone)
-  claim is_spacing(@pencil.words(), marks, stone.letters, result)
-  claim every other: [Piece] {
-    if is_spacing(@pencil.words(), marks, stone.letters, other) {
-      count_loose(result) <= count_loose(other)
-    }
-  }
-
-  // No mark keeps a list from covering the stone.
-  claim has_division(@pencil.words(), stone.letters) == every piece in result { piece.is_word }
-
-  space_out(@pencil.words(), @marks_in_force(stone), stone.letters)
-}
-
-// Only the claim below uses this.
-fn Notebook.toggled(self, at: Size) -> Notebook {
-  var after = self
-  after.pencil.toggle_mark(at)
-  after
-}
-
-// Rubbing a mark out gives the spacing of a notebook that never had it, whenever it was made.
-pub proof fn a_mark_leaves_no_trace(stone: Stone, marked: Notebook, unmarked: Notebook, at: Size) {
-  require marked.pencil.words() == unmarked.pencil.words() and marked.pencil.marks.has(at)
-  require unmarked.pencil.marks == marked.pencil.marks.filter(mark => mark != at)
-  claim marked.toggled(at).pieces(stone) == unmarked.pieces(stone)
+  Spacing(@pencil.words(), @pencil.marks, stone.letters)
 }
 
 // Shows the stonecutter where the word list and the marks put the spaces.
@@ -202,7 +159,7 @@ pub fn Notebook.show_reading(edit self, stone: Stone) -> Verdict {
   // He judges the spacing that's on the stone, once the list can cover it.
   claim (result == :unfinished) == not has_division(@pencil.words(), stone.letters)
   claim if result != :unfinished {
-    (result == :accepted) == stone.divides_into(@pieces(stone).map(piece => piece.text))
+    (result == :accepted) == stone.divides_into(@spacing(stone).reading())
   }
 
   // The page shows the stage, so that has to follow his verdict.
@@ -216,12 +173,12 @@ pub fn Notebook.show_reading(edit self, stone: Stone) -> Verdict {
   claim every shown in old @readings_shown { @readings_shown.has(shown) }
 
   // Only a wrong reading costs a question, and only the first time that it's shown.
-  spec is_new = old (not @readings_shown.has(@pieces(stone).map(piece => piece.text)))
+  spec is_new = old (not @readings_shown.has(@spacing(stone).reading()))
   claim @spent(stone) == (old self).spent(stone) + if result == :refused and is_new { 1 } else { 0 }
 
-  pieces = @pieces(stone)
-  if not pieces.all(piece => piece.is_word) { return :unfinished }
-  words = pieces.map(piece => piece.text)
+  spaced = @spacing(stone)
+  if not spaced.pieces.all(piece => piece.is_word) { return :unfinished }
+  words = spaced.reading()
   if not @readings_shown.has(words) { @readings_shown.push(words) }
   if stone.reads_as(words) { :accepted } else { :refused }
 }
@@ -242,21 +199,21 @@ pub fn Notebook.stage(self, stone: Stone) -> Stage {
     (result is :loose(_)) == not has_division(@pencil.words(), stone.letters)
   }
 
-  claim if result is :loose(letters) { letters == count_loose(@pieces(stone)) }
+  claim if result is :loose(letters) { letters == count_loose(@spacing(stone).pieces) }
 
   // He's never said to have refused a reading that he hasn't been shown.
   claim if result is :ready | :refused {
-    (result == :refused) == @readings_shown.has(@pieces(stone).map(piece => piece.text))
+    (result == :refused) == @readings_shown.has(@spacing(stone).reading())
   }
 
   // The page offers to show only a reading that's ready, so the right list has to get there.
   claim if stone.has_vocabulary(@pencil.words()) { result is :ready | :solved }
 
   if @is_solved(stone) { return :solved }
-  pieces = @pieces(stone)
-  loose = pieces.count(piece => not piece.is_word)
+  spaced = @spacing(stone)
+  loose = spaced.pieces.count(piece => not piece.is_word)
   if loose > 0 { return :loose(loose) }
-  if @readings_shown.has(pieces.map(piece => piece.text)) { :refused } else { :ready }
+  if @readings_shown.has(spaced.reading()) { :refused } else { :ready }
 }
 
 pub fn Notebook.wrong_readings(self, stone: Stone) -> Int {

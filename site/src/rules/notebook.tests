@@ -151,7 +151,7 @@ test "rubbing out a mark gives the spacing of a game in which it was never made"
   var marked = Notebook {}, unmarked = Notebook {}
   for step in before + [Step.mark(at)] + after + [Step.mark(at)] { marked.follow(step) }
   for step in before + after { unmarked.follow(step) }
-  expect marked.pieces(sample) == unmarked.pieces(sample)
+  expect marked.spacing(sample).pieces == unmarked.spacing(sample).pieces
 }
 
 test "a notebook agrees with a plain model after every step, and after it's saved" (
@@ -165,13 +165,14 @@ test "a notebook agrees with a plain model after every step, and after it's save
     expect notebook.pencil.words() == model.listed
     expect notebook.cost(sample) == model.bills.values().sum()
     expect notebook.is_solved(sample) == model.has_won
-    pieces = notebook.pieces(sample)
+    pieces = notebook.spacing(sample).pieces
     expect pieces.all(piece => piece.is_word) == (model.reading() is not none)
     if model.reading() is some(reading) {
       expect pieces.map(piece => "{piece.text} ").join("") == reading
     }
 
-    expect notebook.sets_marks_aside(sample) == (model.reading() != model.reading_from(0))
+    expect notebook.spacing(sample).are_marks_set_aside
+      == (model.reading() != model.reading_from(0))
   }
 
   expect json.decode<Notebook>(json.encode(notebook)) == notebook

@@ -1,6 +1,6 @@
 // An unread stone keeps its secret. Swap it for any other that fits what the player knows, and all
 // that the page is told stays the same. So none of that can help them to tell the two apart.
-import ./evidence { evidence_on }
+import ./evidence { Survey }
 import ./findings { Findings }
 import ./notebook { Notebook }
 import ./stone { Stone, has_no_more_words }
@@ -18,16 +18,19 @@ spec fn are_alike(one: Stone, other: Stone, notes: Notebook) -> Bool {
 
 pub proof fn keeps_its_secret(one: Stone, other: Stone, notes: Notebook, word: Str) {
   require are_alike(one, other, notes)
-  claim notes.pieces(one) == notes.pieces(other)
-  claim notes.sets_marks_aside(one) == notes.sets_marks_aside(other)
+  claim notes.spacing(one) == notes.spacing(other)
   claim notes.answers(one) == notes.answers(other)
   claim notes.recall(one, word) == notes.recall(other, word)
   claim Findings(notes, one) == Findings(notes, other)
-  claim notes.stage(one) == notes.stage(other)
   claim notes.wrong_readings(one) == notes.wrong_readings(other)
   claim notes.cost(one) == notes.cost(other)
-  claim evidence_on(word, notes.pieces(one), notes.marks_in_force(one), notes, one)
-    == evidence_on(word, notes.pieces(other), notes.marks_in_force(other), notes, other)
+  claim if notes.stage(one) returns here {
+    if notes.stage(other) returns there { here == there }
+  }
+
+  claim if Survey(notes, one).evidence_on(word) returns here {
+    if Survey(notes, other).evidence_on(word) returns there { here == there }
+  }
 }
 
 data Dig { found: Text?, is_free: Bool }

@@ -5,9 +5,7 @@ const doorstep = Stone(["tor", "selami", "kun", "selami", "kun", "ami", "ami", "
 const twin = Stone(["tor", "sel", "amikun", "sel", "amikun", "ami", "ami", "tor"])
 
 fn note_on(word: Str, notes: Notebook, stone: Stone) -> Text {
-  evidence.note_for(
-    evidence_on(word, notes.pieces(stone), notes.marks_in_force(stone), notes, stone)
-  )
+  evidence.note_for(Survey(notes, stone).evidence_on(word))
 }
 
 test "the right list looks just like a wrong one, until a question or a reading is paid for" {
@@ -30,9 +28,9 @@ test "a mark splits real words, and gives way to them, just as it does with fals
   stone = each(doorstep, twin)
   var notes = listing(["tor", "selami", "kun"])
   notes.pencil.toggle_mark(6)
-  expect notes.stage(stone) == :loose(12) and not notes.sets_marks_aside(stone)
+  expect notes.stage(stone) == :loose(12) and not notes.spacing(stone).are_marks_set_aside
   notes.pencil.write("ami")
-  expect notes.stage(stone) == :ready and notes.sets_marks_aside(stone)
+  expect notes.stage(stone) == :ready and notes.spacing(stone).are_marks_set_aside
 }
 
 test "digging doesn't say for nothing that a list has every real word" {

@@ -1,9 +1,8 @@
 // The notebook is never wrong, whatever has been asked, dug up or listed.
 import ./division { has_division }
-import ./evidence { evidence_on }
+import ./evidence { Survey }
 import ./findings { Findings, rules_out }
 import ./notebook { Notebook }
-import ./reading { Piece }
 import ./stone { Stone, is_one_word, takes_its_words, takes_the_whole, uses_his_words }
 
 pub proof fn must_be_is_what_he_says(stone: Stone, notes: Notebook, letters: Str) {
@@ -23,16 +22,12 @@ pub proof fn must_be_is_what_he_says(stone: Stone, notes: Notebook, letters: Str
   }
 }
 
-pub proof fn no_real_word_is_doubted(
-  stone: Stone,
-  notes: Notebook,
-  word: Text,
-  pieces: [Piece],
-  marks: [Size],
-) {
+pub proof fn no_real_word_is_doubted(stone: Stone, notes: Notebook, word: Text) {
   require notes.has_real_shards(stone) and stone.knows(word)
-  claim if evidence_on(word, pieces, marks, notes, stone) returns evidence {
-    evidence is not (:ruled_out(_) | :several_words)
+  claim if Survey(notes, stone) returns survey {
+    if survey.evidence_on(word) returns evidence {
+      evidence is not (:ruled_out(_) | :several_words)
+    }
   }
 
   takes_its_words(stone)

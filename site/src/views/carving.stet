@@ -11,7 +11,7 @@ import ../rules/selection { Selection }
 // A read stone goes by its poem, since an older save may have won with a mark inside a word.
 live laid: List<Text> = match game.solved_relic {
   some(relic) => relic.words()
-  none => game.pieces.map(piece => piece.text)
+  none => game.spacing.reading()
 }
 
 // For each letter, the color of the listed word that covers it.
@@ -37,7 +37,7 @@ pub view Letters(spots: [Spot]) {
 
 // A wedge is driven into each space, which also shows one that falls at the end of a row.
 pub view Wedges(spots: [Spot]) {
-  for at, has_space in spaces_after(game.pieces) key at {
+  for at, has_space in spaces_after(game.spacing.pieces) key at {
     if not has_space { continue }
     gap = gap_before(spots, at + 1)
     <g class="wedge" style.translate="{gap.x}px {gap.y}px" style.--at={at}>

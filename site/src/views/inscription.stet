@@ -27,7 +27,7 @@ pub view Inscription(edit selection: Selection) {
   var scroll_at_press = 0.0
   live face = Face(game.letters.size, @is_narrow)
   live poem = game.solved_relic.map(relic => Poem(relic.verses, @face))
-  live spots = @poem?.spots else @face.spots(spaces_after(game.pieces))
+  live spots = @poem?.spots else @face.spots(spaces_after(game.spacing.pieces))
 
   fn letter_under(event: PointerEvent) -> Size {
     scale = @face.width() / event.width

@@ -2,7 +2,7 @@ import icons { Icon }
 import ../digging
 import ../drawing/pigments { pigment_color }
 import ../game
-import ../rules/evidence { note_for, uses_of }
+import ../rules/evidence { note_for }
 import ../rules/notebook { shard_cost }
 import ../rules/pencil { Entry }
 import ../rules/question { Question, Stretch }
@@ -24,7 +24,7 @@ pub view WordList(on.choose: Question) {
     <ul>
       for entry in @entries { <WordRow entry={entry} on.choose={on.choose(value)}/> }
     </ul>
-    if game.are_marks_set_aside {
+    if game.spacing.are_marks_set_aside {
       <p class="aside">
         "Your words cover the stone only by crossing a mark, so your marks are set aside."
       </p>
@@ -55,7 +55,7 @@ view WordRow(entry: Entry, on.choose: Question) {
     <button class="plain word" aria-label="Select {entry.word}" on.click={choose()}>
       <span class="ancient" style.color={pigment_color(entry.pigment)}>{entry.word}</span>
     </button>
-    <span class="uses">" ×{uses_of(entry.word, game.pieces)} "</span>
+    <span class="uses">" ×{game.spacing.uses_of(entry.word)} "</span>
     <em class.against={@found.is_against()}>
       {note_for(@found)}
       if @found is :ruled_out(refused) { <span class="ancient">{refused}</span> }
