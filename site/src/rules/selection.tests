@@ -25,7 +25,7 @@ test "half a splice isn't a question, and undoing a splice keeps its first half"
 }
 
 test "a splice that has been asked about doesn't cling to the next stretch" {
-  var selection = Selection.asked(spliced(about(5, 6), about(0, 1)))
+  var selection = Selection.showing(spliced(about(5, 6), about(0, 1)))
   expect letters_of(selection) == "fgab"
   selection.tap(3)
   expect letters_of(selection) == "d"

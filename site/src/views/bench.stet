@@ -29,7 +29,7 @@ table remark_at(stage: Stage) -> Remark {
 // His remark follows from the selection, so an answer is never shown beside other letters.
 fn remark_on(selection: Selection) -> Remark {
   if game.is_solved { return :praise }
-  if selection.is_penciling() { return :pencil }
+  if selection.is_penciling { return :pencil }
   question = selection.question() else return remark_at(game.stage)
   is_yes = game.recall(question) else return :listening
   if is_yes { :yes } else { :no }

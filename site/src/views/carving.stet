@@ -66,7 +66,7 @@ pub view Meanings(labels: [Label]) {
 
 // The selection, and an outline wherever else its letters appear.
 pub view Chalk(spots: [Spot], selection: Selection) {
-  if selection.held is some(held) { <Highlight kind="held" spots={spots} stretch={held}/> }
+  if selection.held() is some(held) { <Highlight kind="held" spots={spots} stretch={held}/> }
 
   stretch = selection.stretch else return
   fragment = stretch.on(game.letters)

@@ -22,13 +22,13 @@ pub view Controls(edit selection: Selection) {
 
 view Tray(selection: Selection, on.show) {
   <div class="tray">
-    if selection.held is some(held) {
+    if selection.held() is some(held) {
       <span class="rubbing held ancient">{held.on(game.letters)}</span>
     }
     if selection.stretch is some(stretch) {
       <span class="rubbing ancient">{stretch.on(game.letters)}</span>
     }
-    if game.stage == :ready and selection.held is none {
+    if game.stage == :ready and selection.held() is none {
       <button class="primary" on.click={on.show()}>
         <Icon name={icons.hammer}/>"Show him your reading"
       </button>
@@ -39,13 +39,13 @@ view Tray(selection: Selection, on.show) {
 }
 
 fn advice(selection: Selection) -> Text {
-  match (selection.held, selection.stretch) {
-    (none, none) if selection.is_penciling() =>
+  match (selection.held(), selection.stretch) {
+    (none, none) if selection.is_penciling =>
       "Tap between two letters to make a mark, or to rub one out."
     (none, none) => "Drag across some letters, or tap the first and then the last."
     (some(_), none) => "Now select a second stretch to join to it."
     (some(_), some(_)) => "He reads a splice as one run of letters."
-    (none, some(_)) if selection.is_open() => "Tap another letter to end the stretch there."
+    (none, some(_)) if selection.is_open => "Tap another letter to end the stretch there."
     (none, some(stretch)) => match appearances(stretch.on(game.letters), game.letters).size {
       1 => "Appears only here."
       count => "Appears {count} times."

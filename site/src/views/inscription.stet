@@ -40,17 +40,17 @@ pub view Inscription(edit selection: Selection) {
     start = letter_under(event)
     @cursor = start
     @press = Press { pointer: event.id, start, before: @press?.before else @selection }
-    if not @selection.is_penciling() { @selection.tap(start) }
+    if not @selection.is_penciling { @selection.tap(start) }
   }
 
   fn drag(event: PointerEvent) {
-    if @selection.is_penciling() { return }
-    held = @press else return
+    if @selection.is_penciling { return }
+    begun = @press else return
     at = letter_under(event)
-    if event.id != held.pointer or (at == held.start and not held.is_drag) { return }
-    @press = Press { ..held, is_drag: true }
+    if event.id != begun.pointer or (at == begun.start and not begun.is_drag) { return }
+    @press = Press { ..begun, is_drag: true }
     @cursor = at
-    @selection.sweep(held.start, at)
+    @selection.sweep(begun.start, at)
   }
 
   fn release(event: PointerEvent) -> Press? {
@@ -59,7 +59,7 @@ pub view Inscription(edit selection: Selection) {
 
   // A mark waits for the release, since the press may turn out to be a scroll.
   fn end_press(event: PointerEvent) {
-    if release(event) is none or not @selection.is_penciling() { return }
+    if release(event) is none or not @selection.is_penciling { return }
     scale = @face.width() / event.width
     if gap_near(@spots, event.x * scale, event.y * scale) is some(gap) { game.toggle_mark(gap) }
   }
@@ -74,7 +74,7 @@ pub view Inscription(edit selection: Selection) {
   }
 
   fn tap_cursor() {
-    if not @selection.is_penciling() {
+    if not @selection.is_penciling {
       @selection.tap(@cursor)
     } else if @cursor + 1 < game.letters.size {
       game.toggle_mark(@cursor + 1)
