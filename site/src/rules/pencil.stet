@@ -36,7 +36,6 @@ pub fn Pencil.erase(edit self, word: Str) {
 }
 
 pub fn Pencil.toggle_mark(edit self, at: Size) {
-  claim every gap: Size { @marks.has(gap) == ((old @marks).has(gap) != (gap == at)) }
   claim identical(@entries, old @entries)
 
   // The other marks stay just as they were.

@@ -13,8 +13,6 @@ pub fn Stretch.between(one: Size, other: Size) -> Stretch {
   Stretch { from: min(one, other), to: max(one, other) + 1 }
 }
 
-pub fn Stretch.has(self, at: Int) -> Bool { @from <= at < @to }
-
 pub fn Stretch.on(self, letters: Str) -> Str { letters[@from..@to] }
 
 pub fn Question.stretches(self) -> List<Stretch> {

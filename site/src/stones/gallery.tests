@@ -20,7 +20,8 @@ test "on the doorstep, a friend hides inside a stranger" {
   expect relics()[0].stone.letters == "torselamikunselamikunamiamitor"
   expect relics()[0].hidden_words().map(((short, long)) => "{short.meaning} in {long.meaning}")
     == ["friend in stranger"]
-  expect relics()[0].meaning_of("kun") == "eat" and relics()[0].meaning_of("sel") is none
+  expect relics()[0].glosses().has(Gloss { word: "kun", meaning: "eat" })
+  expect not relics()[0].words().has("sel")
 }
 
 test "asking can settle every gap: it's a space just when he says yes to both sides of it" {

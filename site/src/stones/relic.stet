@@ -40,10 +40,6 @@ pub fn Relic.words(self) -> List<Text> {
   @glosses().map(gloss => gloss.word)
 }
 
-pub fn Relic.meaning_of(self, word: Str) -> Text? {
-  @glosses().first_where(gloss => gloss.word == word).map(gloss => gloss.meaning)
-}
-
 // Each word that hides in another, with the word that it hides in.
 pub fn Relic.hidden_words(self) -> List<(Gloss, Gloss)> {
   glosses = @glosses()
