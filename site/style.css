@@ -18,9 +18,6 @@
   --shoulder: cubic-bezier(0.5, -0.3, 0.25, 1.5);
 }
 
-/* A long selection can make the page scroll, and a scroll bar that came or went would move the stone. */
-html { overflow-y: scroll }
-
 body { min-height: 100dvh; background: radial-gradient(70rem 44rem at 36% 34%, #43352a, #1a1410 75%) }
 
 /* Letters of the invented language, wherever they aren't carved. */

@@ -1,11 +1,11 @@
 // The stone, and the gestures and keys that select its letters.
-import page
 import ../drawing/face { Face, gap_near, letter_near, spaces_after }
 import ../drawing/poem { Poem }
 import ../drawing/slab { Slab }
 import ../game
 import ../rules/selection { Selection }
 import ./carving { Chalk, Letters, Meanings, PencilMarks, Wedges }
+import ./still_stone { Prop, page_prop }
 
 // A pointer that's down on the stone. If the browser takes it away to scroll, `before` comes back.
 data Press { pointer: Int, start: Size, before: Selection, is_drag: Bool = false }
@@ -24,7 +24,7 @@ task follow_window {
 pub view Inscription(edit selection: Selection) {
   var press: Press? = none
   var cursor: Size = 0
-  var scroll_at_press = 0.0
+  live prop = page_prop()
   live face = Face(game.letters.size, @is_narrow)
   live poem = game.solved_relic.map(relic => Poem(relic.verses, @face))
   live spots = @poem?.spots else @face.spots(spaces_after(game.spacing.pieces))
@@ -36,7 +36,7 @@ pub view Inscription(edit selection: Selection) {
 
   fn begin_press(event: PointerEvent) {
     if event.button != 0 or game.is_solved { return }
-    if page.rect("html") is some(whole) { @scroll_at_press = -whole.y }
+    @prop.set_to_window()
     start = letter_under(event)
     @cursor = start
     @press = Press { pointer: event.id, start, before: @press?.before else @selection }
@@ -115,8 +115,5 @@ pub view Inscription(edit selection: Selection) {
       "{Char(game.letters[@cursor])}, letter {@cursor + 1}"
     </span>
   </div>
-
-  // A press can shrink the bench, and a page that got shorter would scroll the stone from under the
-  // pointer. This props it open, as far down as the window reached.
-  <div class="prop" style.--scroll="{@scroll_at_press}px"></div>
+  <Prop prop={@prop}/>
 }

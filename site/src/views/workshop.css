@@ -1,11 +1,10 @@
 main {
-  --least-height: min(100dvh - 4rem, 58rem);
+  --fill-up-to: 58rem;
   display: grid;
   grid-template-columns: minmax(0, 1fr) 21rem;
   gap: 1.75rem;
   width: 100%;
   max-width: var(--page-width);
-  min-height: var(--least-height);
   margin: 0 auto;
   padding: 0.25rem 1.5rem 1.25rem;
 }
@@ -42,7 +41,7 @@ hgroup p { margin: 0; font-style: italic }
 .notebook :global(.aside) { margin: 0.5rem 0 0; color: var(--faded-ink); font-size: 0.92rem; font-style: italic; line-height: 1.3 }
 
 @media (width <= 1000px) {
-  main { --least-height: 0px; grid-template-columns: minmax(0, 1fr); gap: 1rem; padding-inline: 0.6rem }
+  main { --fill-up-to: 0px; grid-template-columns: minmax(0, 1fr); gap: 1rem; padding-inline: 0.6rem }
   hgroup h2 { font-size: 1.3rem }
   hgroup p { font-size: 0.95rem }
   .notebook { contain: none }
