@@ -1,3 +1,5 @@
+/* layouts.css changes these to suit the window. */
+
 .bench {
   display: grid;
   grid-template: "portrait remark" "portrait tray" "portrait commands" / 8.75rem minmax(0, 1fr);
@@ -18,33 +20,3 @@
 .result { grid-area: tray; display: flex; align-items: center; gap: 0.8rem; min-height: 2.75rem; margin: 0; font-size: 1.7rem }
 .result small { font-size: 1.05rem }
 .next { grid-area: commands; justify-self: start }
-
-/* The bench stays in reach while a tall stone scrolls behind it. */
-@media (width <= 1000px) and (height > 480px) {
-  .bench { position: sticky; bottom: 0.4rem }
-}
-
-@media (width <= 760px) {
-  .bench {
-    grid-template: "portrait remark" "tray tray" "commands commands" / 3.5rem minmax(0, 1fr);
-    gap: 0.3rem 0.7rem;
-    padding: 0.6rem;
-  }
-
-  .remark { font-size: 1rem }
-}
-
-/* On a phone that's on its side, the tray goes beside the rest, so that the bench can stay in reach. */
-@media (640px <= width <= 1000px) and (320px < height <= 540px) {
-  .bench {
-    position: sticky;
-    bottom: 0.4rem;
-    grid-template:
-      "portrait remark tray" "portrait commands tray"
-      / minmax(0, 5rem) minmax(21rem, 2fr) minmax(12rem, 1fr);
-    gap: 0.2rem 0.7rem;
-    padding: 0.4rem 0.6rem;
-  }
-
-  .remark { font-size: 1rem }
-}

@@ -15,6 +15,8 @@
   animation: appear 1s 1.6s backwards;
 }
 
+:global(.stone.is-narrow) .meaning { font-size: 19px }
+
 .wedge path {
   fill: color-mix(in oklab, var(--rock) 40%, #24170c);
   animation: drive-in 0.6s calc(var(--at) * 4ms) backwards;
@@ -23,8 +25,4 @@
 @keyframes drive-in {
   from { opacity: 0; translate: 0 -44px; scale: 2.4 4 }
   45% { opacity: 1; translate: 0 -8px; scale: 2.4 4 }
-}
-
-@media (width <= 600px) {
-  .meaning { font-size: 19px }
 }

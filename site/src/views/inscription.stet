@@ -10,6 +10,7 @@ import ./still_stone { Prop, page_prop }
 // A pointer that's down on the stone. If the browser takes it away to scroll, `before` comes back.
 data Press { pointer: Int, start: Size, before: Selection, is_drag: Bool = false }
 
+// Up to this width the rows are shorter, and the meanings under a read stone's words are larger.
 const phone_width = 600
 
 var is_narrow = Window.size().0 <= phone_width
@@ -84,6 +85,7 @@ pub view Inscription(edit selection: Selection) {
   <div
     class="stone rock-{game.look.rock.name}"
     class.solved={game.is_solved}
+    class.is-narrow={@is_narrow}
     style.--columns={@face.columns}
     style.--aspect={@face.width() / @face.height()}
   >

@@ -4,7 +4,7 @@
 /* 1. The stone could be fitted and centered again. So both go by fixed allowances, and never by the
    bench's real height. */
 :global(main) {
-  /* The workshop fills the window below the top bar, as far as its layout asks. */
+  /* The workshop fills the window below the top bar, as far as its layout asks (layouts.css). */
   --least-height: min(100dvh - 4rem, var(--fill-up-to));
   min-height: var(--least-height);
 }

@@ -1,5 +1,6 @@
+/* layouts.css changes these to suit the window. */
+
 main {
-  --fill-up-to: 58rem;
   display: grid;
   grid-template-columns: minmax(0, 1fr) 21rem;
   gap: 1.75rem;
@@ -39,10 +40,3 @@ hgroup p { margin: 0; font-style: italic }
 
 .notebook :global(h2) { margin: 0; font-size: 1.2rem }
 .notebook :global(.aside) { margin: 0.5rem 0 0; color: var(--faded-ink); font-size: 0.92rem; font-style: italic; line-height: 1.3 }
-
-@media (width <= 1000px) {
-  main { --fill-up-to: 0px; grid-template-columns: minmax(0, 1fr); gap: 1rem; padding-inline: 0.6rem }
-  hgroup h2 { font-size: 1.3rem }
-  hgroup p { font-size: 0.95rem }
-  .notebook { contain: none }
-}
